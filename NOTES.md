@@ -1,0 +1,11 @@
+# Notes
+
+## Open questions
+- SPEC.md doesn't say whether the merge should go on without a camera that runs backwards. It stops, since carrying on would give a timeline that lacks sightings.
+
+## Rules that must always hold
+1. No sighting is lost, repeated or credited to another camera, even when a stream is empty or a time is the largest possible.
+2. The timeline is what a stable sort of the streams would give, laid end to end in camera order. How the streams are cut into batches makes no difference.
+3. A stream that runs backwards in time is reported as an error, and never gives a timeline that's out of order or that seems complete.
+4. Memory depends only on the number of streams and the batch size, however long the streams are.
+5. Each sighting costs one comparison for each level of the tree, so twenty million merge in seconds.

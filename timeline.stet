@@ -1,0 +1,3 @@
+// Merges camera traps' time-ordered streams of sightings into one timeline.
+
+pub module
