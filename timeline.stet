@@ -2,12 +2,21 @@
 
 pub module
 
+import ./buffers { Buffers }
+import ./loser_tree { LoserTree }
+import ./sort_key { SortKey, exhausted }
+
 // Any Int is a valid time. All the cameras have to use one unit, such as milliseconds since 1970.
 // The merge never looks at the other fields.
 pub data Sighting { time: Int, photo: u32, species: u16, animals: u16 }
 
+// A sighting in the timeline. Its camera is its source's position in the list that was merged.
+pub data Entry { camera: Int, sighting: Sighting }
+
 // The most sightings that a source is asked for at once.
 pub type BatchSize = Int where it >= 1
+
+pub const default_batch_size: BatchSize = 32
 
 // One camera's sightings, in time order.
 pub trait Source {
@@ -32,4 +41,51 @@ pub ListSource is Source {
     @position += count
     count
   }
+}
+
+// An iterator over the timeline. It's unique, since a copy would give the same sightings again.
+pub unique type Merger<S: Source + Owned> { buffers: Buffers<S>, phase: Phase }
+
+// The tree can't be built until every camera's first key is known.
+type Phase = starting(List<SortKey>) | merging(LoserTree)
+
+// Takes one source for each camera, in camera order. Nothing is read until an entry is asked for.
+pub fn Merger.new(take sources: List<S>, batch_size: BatchSize = default_batch_size) -> Merger<S> {
+  Merger { buffers: Buffers.new(sources, batch_size), phase: :starting([]) }
+}
+
+pub Merger<S: Source + Owned> is Iterator {
+  // Returns the earliest sighting that's left, or none at the end. Of sightings at the same time,
+  // the lower camera's come first, and one camera's keep their order.
+  fn next(edit self) -> Entry? fails S.Failure {
+    winner = @find_winner()
+    if winner == exhausted { return none }
+    camera = sort_key.stream_of(winner)
+    Entry { camera, sighting: @buffers.pop(camera) }
+  }
+}
+
+// Between calls, the tree's winner is the sighting that was returned last. Replacing it now, and
+// not before it was returned, means that no sighting is in hand when a source fails.
+fn Merger.find_winner(edit self) -> SortKey fails S.Failure {
+  match edit @phase {
+    :merging(tree) => {
+      if tree.winner != exhausted {
+        tree.replace_winner(peek_key(edit @buffers, sort_key.stream_of(tree.winner)))
+      }
+
+      tree.winner
+    }
+    :starting(keys) => {
+      while keys.size < @buffers.stream_count() { keys.push(peek_key(edit @buffers, keys.size)) }
+      tree = LoserTree.new(keys)
+      winner = tree.winner
+      @phase = :merging(tree)
+      winner
+    }
+  }
+}
+
+fn peek_key<S: Source + Owned>(edit buffers: Buffers<S>, camera: Size) -> SortKey fails S.Failure {
+  if buffers.peek_time(camera) is some(time) { sort_key.pack(time, camera) } else { exhausted }
 }

@@ -1,0 +1,85 @@
+import random
+
+type Streams = List<List<Sighting>>
+
+// With so few times to choose from, ties and extremes are common.
+table Time       | value: Int {
+  smallest       | Int.min_value()
+  negative       | -1
+  zero           | 0
+  almost_largest | Int.max_value() - 1
+  largest        | Int.max_value()
+}
+
+type SmallBatch = Int where 1 <= it <= 5
+
+// Every sighting gets a photo of its own, so that a lost, repeated or swapped one shows.
+fn streams_at(times: List<List<Int>>) -> Streams {
+  var streams = Streams(), photo: u32 = 0
+  for camera_times in times {
+    var stream = List<Sighting>()
+    for time in camera_times {
+      photo += 1
+      stream.push(Sighting { time, photo, species: u16(photo % 7), animals: u16(photo % 3) })
+    }
+
+    streams.push(stream)
+  }
+
+  streams
+}
+
+// The plain version, in the spec's words: a stable sort of the streams laid end to end.
+fn stable_sort(streams: Streams) -> List<Entry> {
+  var entries = List<Entry>()
+  for camera, stream in streams {
+    for sighting in stream { entries.push(Entry { camera, sighting }) }
+  }
+
+  entries.sorted_by(entry => entry.sighting.time)
+}
+
+fn merger_of(streams: Streams, batch_size: BatchSize) -> Merger<ListSource> {
+  Merger.new(streams.map(stream => ListSource.new(stream)), batch_size)
+}
+
+test "ties go to the lower camera, and one camera's keep their order" {
+  timeline = merger_of(streams_at([[2, 2, 9], [], [1, 2]]), 2).list()
+  expect timeline.map(entry => entry.camera) == [2, 0, 0, 2, 0]
+  expect timeline.map(entry => entry.sighting.photo) == [4, 1, 2, 5, 3]
+}
+
+test "cameras that saw nothing give an empty timeline" {
+  cameras = each(0, 1, 2, 5)
+  expect merger_of(List.filled(cameras, List<Sighting>()), 4).list().is_empty()
+}
+
+test "the largest time isn't mistaken for the end of a stream" {
+  last = Int.max_value()
+  timeline = merger_of(streams_at([[], [last, last], [0], [last], []]), each(1, 2, 3)).list()
+  expect timeline.map(entry => entry.camera) == [2, 1, 1, 3]
+}
+
+test "a timeline that has ended stays ended" {
+  var merger = merger_of(streams_at([[1]]), 1)
+  expect merger.next()?.camera == 0
+  for _ in 0..3 { expect merger.next() is none }
+}
+
+test "it matches a stable sort, for any times" (times: List<List<Int>>, batch_size: SmallBatch) {
+  streams = streams_at(times.map(stream => stream.sorted()))
+  expect merger_of(streams, batch_size).list() == stable_sort(streams)
+}
+
+test "it matches a stable sort, with many ties" (times: List<List<Time>>, batch_size: SmallBatch) {
+  streams = streams_at(times.map(stream => stream.map(time => time.value).sorted()))
+  expect merger_of(streams, batch_size).list() == stable_sort(streams)
+}
+
+test "it matches a stable sort, for about four thousand cameras" {
+  cameras = each(4000, 4096, 4097)
+  var rng = random.new(cameras)
+  times = List.filled_by(cameras, _ => List.filled_by(rng.below(8), _ => rng.below(500)).sorted())
+  streams = streams_at(times)
+  expect merger_of(streams, 3).list() == stable_sort(streams)
+}
