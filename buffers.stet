@@ -22,14 +22,14 @@ pub fn Buffers.new(take sources: List<S>, batch_size: BatchSize) -> Buffers<S> {
 
 pub fn Buffers.stream_count(self) -> Size { @sources.size }
 
-// Returns the time of a stream's next sighting, or none if the stream has ended. It consumes
+// Returns a stream's next sighting, or none if the stream has ended. It consumes
 // nothing, so it can be called again after a failure.
-pub fn Buffers.peek_time(edit self, stream: Int) -> Int? fails S.Failure {
+pub fn Buffers.peek(edit self, stream: Int) -> Sighting? fails S.Failure {
   if @cursors[stream].next == @cursors[stream].end and @refill(stream) == 0 { return none }
-  @slots[@cursors[stream].next].time
+  @slots[@cursors[stream].next]
 }
 
-// Consumes the sighting that `peek_time` found.
+// Consumes the sighting that `peek` found.
 pub fn Buffers.pop(edit self, stream: Int) -> Sighting {
   edit cursor = @cursors[stream]
   if cursor.next == cursor.end { panic("a stream was popped with nothing in its buffer") }

@@ -18,6 +18,15 @@ pub type BatchSize = Int where it >= 1
 
 pub const default_batch_size: BatchSize = 32
 
+// A camera reported a sighting at `time` straight after one at `previous_time`, which is later.
+pub data RanBackwards { camera: Int, photo: u32, previous_time: Int, time: Int }
+
+RanBackwards is Shown {
+  fn text(self) -> Text {
+    "camera {@camera} ran backwards at photo {@photo}, from time {@previous_time} to {@time}"
+  }
+}
+
 // One camera's sightings, in time order.
 pub trait Source {
   type Failure
@@ -57,7 +66,10 @@ pub fn Merger.new(take sources: List<S>, batch_size: BatchSize = default_batch_s
 pub Merger<S: Source + Owned> is Iterator {
   // Returns the earliest sighting that's left, or none at the end. Of sightings at the same time,
   // the lower camera's come first, and one camera's keep their order.
-  fn next(edit self) -> Entry? fails S.Failure {
+  //
+  // If a camera runs backwards, the call after its last good sighting fails, and so do all later
+  // calls.
+  fn next(edit self) -> Entry? fails RanBackwards | S.Failure {
     winner = @find_winner()
     if winner == exhausted { return none }
     camera = sort_key.stream_of(winner)
@@ -67,17 +79,21 @@ pub Merger<S: Source + Owned> is Iterator {
 
 // Between calls, the tree's winner is the sighting that was returned last. Replacing it now, and
 // not before it was returned, means that no sighting is in hand when a source fails.
-fn Merger.find_winner(edit self) -> SortKey fails S.Failure {
+fn Merger.find_winner(edit self) -> SortKey {
   match edit @phase {
     :merging(tree) => {
       if tree.winner != exhausted {
-        tree.replace_winner(peek_key(edit @buffers, sort_key.stream_of(tree.winner)))
+        (camera, time) = (sort_key.stream_of(tree.winner), sort_key.time_of(tree.winner))
+        tree.replace_winner(peek_key(edit @buffers, camera, time))
       }
 
       tree.winner
     }
     :starting(keys) => {
-      while keys.size < @buffers.stream_count() { keys.push(peek_key(edit @buffers, keys.size)) }
+      while keys.size < @buffers.stream_count() {
+        keys.push(peek_key(edit @buffers, keys.size, Int.min_value()))
+      }
+
       tree = LoserTree.new(keys)
       winner = tree.winner
       @phase = :merging(tree)
@@ -86,6 +102,13 @@ fn Merger.find_winner(edit self) -> SortKey fails S.Failure {
   }
 }
 
-fn peek_key<S: Source + Owned>(edit buffers: Buffers<S>, camera: Size) -> SortKey fails S.Failure {
-  if buffers.peek_time(camera) is some(time) { sort_key.pack(time, camera) } else { exhausted }
+// Returns the key of a camera's next sighting, which has to be no earlier than `previous_time`.
+fn peek_key<S: Source + Owned>(
+  edit buffers: Buffers<S>,
+  camera: Size,
+  previous_time: Int,
+) -> SortKey {
+  Sighting { time, photo, .. } = buffers.peek(camera) else return exhausted
+  if time < previous_time { fail RanBackwards { camera, photo, previous_time, time } }
+  sort_key.pack(time, camera)
 }

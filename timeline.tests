@@ -83,3 +83,62 @@ test "it matches a stable sort, for about four thousand cameras" {
   streams = streams_at(times)
   expect merger_of(streams, 3).list() == stable_sort(streams)
 }
+
+test "a camera that runs backwards is reported, within a batch or between two" {
+  var merger = merger_of(streams_at([[1, 9], [2, 5, 4, 8]]), each(1, 2, 3, 4))
+  for time in [1, 2, 5] { expect merger.next()?.sighting.time == time }
+
+  // The error stays, so that nobody can take what came out for the whole timeline.
+  for _ in 0..3 {
+    expect merger.next() fails RanBackwards { camera: 1, photo: 5, previous_time: 5, time: 4 }
+  }
+}
+
+test "a step back from the largest time is reported" {
+  time = each(Int.min_value(), Int.max_value() - 1)
+  expect merger_of(streams_at([[Int.max_value(), time]]), 1).list() fails RanBackwards { .. }
+}
+
+expect "{RanBackwards { camera: 1, photo: 7, previous_time: 5, time: 4 }}"
+  == "camera 1 ran backwards at photo 7, from time 5 to 4"
+
+// Returns how many of a stream's sightings come before its first step back.
+fn ordered_size(stream: [Sighting]) -> Int {
+  for at in 1..stream.size {
+    if stream[at].time < stream[at - 1].time { return at }
+  }
+
+  stream.size
+}
+
+test "any streams merge up to the first step back" (
+  times: List<List<Time>>,
+  batch_size: SmallBatch,
+) {
+  streams = streams_at(times.map(stream => stream.map(time => time.value)))
+  ordered_parts = streams.map(stream => stream[..ordered_size(stream)].list())
+  var merger = merger_of(streams, batch_size), taken = List.filled(streams.size, 0)
+  for entry in stable_sort(ordered_parts) {
+    expect merger.next() == entry
+    camera = entry.camera
+    taken[camera] += 1
+    if taken[camera] == ordered_parts[camera].size
+        and streams[camera].get(taken[camera]) is some(bad) {
+      expected = RanBackwards {
+        camera,
+        photo: bad.photo,
+        previous_time: entry.sighting.time,
+        time: bad.time,
+      }
+
+      _ = merger.next() catch problem {
+        expect problem == expected
+        return
+      }
+
+      panic("camera {camera} ran backwards unnoticed")
+    }
+  }
+
+  expect merger.next() is none
+}
