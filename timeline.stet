@@ -32,7 +32,8 @@ pub trait Source {
   type Failure
 
   // Writes the next sightings to the start of `batch`, and returns how many it wrote. That may be
-  // fewer than would fit, but 0 means that the stream has ended, and it won't be read again.
+  // fewer than would fit, but 0 means that the stream has ended, and it won't be read again. If it
+  // fails, whatever it wrote is ignored, so it should offer those sightings again the next time.
   read_batch(edit self, edit batch: [Sighting]) -> Size fails Self.Failure
 }
 
@@ -67,6 +68,7 @@ pub Merger<S: Source + Owned> is Iterator {
   // Returns the earliest sighting that's left, or none at the end. Of sightings at the same time,
   // the lower camera's come first, and one camera's keep their order.
   //
+  // If a source fails, so does this call, but nothing is lost, and the next call tries it again.
   // If a camera runs backwards, the call after its last good sighting fails, and so do all later
   // calls.
   fn next(edit self) -> Entry? fails RanBackwards | S.Failure {

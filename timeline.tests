@@ -1,4 +1,5 @@
 import random
+import sim
 
 type Streams = List<List<Sighting>>
 
@@ -141,4 +142,74 @@ test "any streams merge up to the first step back" (
   }
 
   expect merger.next() is none
+}
+
+type Read = short(SmallBatch) | lose_signal
+data NoSignal {}
+
+// Follows its script, and after that fills each batch. It leaves junk wherever it's allowed to.
+type PatchySource { source: ListSource, script: List<Read>, has_ended: Bool = false }
+
+PatchySource is Source {
+  fn read_batch(edit self, edit batch: [Sighting]) -> Size fails NoSignal {
+    if @has_ended { panic("a source was read after its end") }
+    batch.fill(Sighting { time: Int.min_value(), photo: 0, species: 0, animals: 0 })
+    limit: Int = match @script.pop() {
+      some(:lose_signal) => fail NoSignal {}
+      some(:short(size)) => size
+      none => batch.size
+    }
+
+    count = @source.read_batch(edit batch.first_items(limit))
+    @has_ended = count == 0
+    count
+  }
+}
+
+data PatchyCamera { times: List<Time>, script: List<Read> }
+
+test "short batches and failed reads change nothing" (
+  cameras: List<PatchyCamera>,
+  batch_size: SmallBatch,
+) {
+  streams = streams_at(cameras.map(camera => camera.times.map(time => time.value).sorted()))
+  sources = List.filled_by(cameras.size, at => PatchySource {
+    source: ListSource.new(streams[at]),
+    script: cameras[at].script,
+  })
+
+  var merger = Merger.new(sources, batch_size), timeline = List<Entry>()
+  loop {
+    next = merger.next() catch NoSignal(_) { continue }
+
+    timeline.push(next else break)
+  }
+
+  expect timeline == stable_sort(streams)
+  expect merger.next() is none
+}
+
+test "a source's failure reaches the caller, at the start or partway through" {
+  source = PatchySource {
+    source: ListSource.new(streams_at([[1, 2]])[0]),
+    script: [:lose_signal, :short(1), :lose_signal],
+  }
+
+  var merger = Merger.new([source])
+  for time in [1, 2] {
+    expect merger.next() fails NoSignal {}
+    expect merger.next()?.sighting.time == time
+  }
+
+  expect merger.next() is none
+}
+
+test "nothing is allocated after the first entry" {
+  var merger = merger_of(streams_at(List.filled(9, List.filled_by(300, at => at))), 4)
+  var count = Int(merger.next() is not none)
+  expect sim.bytes_allocated(() => {
+    while merger.next() is not none { count += 1 }
+  }) == 0
+
+  expect count == 9 * 300
 }
