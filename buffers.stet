@@ -34,6 +34,10 @@ pub fn Buffers.pop(edit self, stream: Int) -> Sighting {
   edit cursor = @cursors[stream]
   if cursor.next == cursor.end { panic("a stream was popped with nothing in its buffer") }
   cursor.next += 1
+
+  // Thousands of buffers are too many for the processor to follow, so ask early for the sighting
+  // that the stream's next win will need.
+  @slots.prefetch(cursor.next + 1)
   @slots[cursor.next - 1]
 }
 
