@@ -9,3 +9,8 @@
 3. A stream that runs backwards in time is reported as an error, and never gives a timeline that's out of order or that seems complete.
 4. Memory depends only on the number of streams and the batch size, however long the streams are.
 5. Each sighting costs one comparison for each level of the tree, so twenty million merge in seconds.
+
+## Other rules
+- Making a merger reads nothing. The first entry needs a batch from every camera, and after that a source is read only when its buffer is empty and another entry is asked for.
+- A source that has ended is never read again.
+- A merge of no cameras is an empty timeline.
