@@ -1,0 +1,130 @@
+// Compares the merger, call by call, with a plain one that has no tree and no packed keys. That
+// covers when each source is read and when each failure comes, as well as the timeline.
+
+import random
+import timeline { BatchSize, Entry, Merger, RanBackwards, Sighting, Source }
+
+// Fails before every read, so that each read shows among the merger's answers.
+type Announcer { camera: Int, left: Deque<Sighting>, rng: random.Rng, has_announced: Bool = false }
+data AboutToRead { camera: Int, batch_size: Int }
+
+Announcer is Source {
+  fn read_batch(edit self, edit batch: [Sighting]) -> Size fails AboutToRead {
+    batch.fill(Sighting { time: Int.wrap(@rng.next()), photo: 0, species: 0, animals: 0 })
+    @has_announced = not @has_announced
+    if @has_announced { fail AboutToRead { camera: @camera, batch_size: batch.size } }
+
+    wanted = if @rng.chance(0.7) { batch.size } else { 1 + @rng.below(batch.size) }
+    count = min(wanted, @left.size)
+    for edit sighting in batch[..count] { sighting = @left.pop_front() else panic("counted") }
+    count
+  }
+}
+
+type PlainCamera {
+  source: Announcer,
+  unread: Deque<Sighting> = Deque(),
+  has_ended: Bool = false,
+  previous_time: Int = Int.min_value(),
+}
+
+fn plain_next(edit cameras: [PlainCamera], batch_size: BatchSize) -> Entry? {
+  var earliest: Entry? = none
+  for number in 0..cameras.size {
+    edit camera = cameras[number]
+    if camera.unread.is_empty() and not camera.has_ended {
+      var batch = List.filled(batch_size, Sighting { time: 0, photo: 0, species: 0, animals: 0 })
+      count = camera.source.read_batch(edit batch)
+      for sighting in batch[..count] { camera.unread.push_back(sighting) }
+      camera.has_ended = count == 0
+    }
+
+    sighting = camera.unread.first() else continue
+    Sighting { time, photo, .. } = sighting
+    if time < camera.previous_time {
+      fail RanBackwards { camera: number, photo, previous_time: camera.previous_time, time }
+    }
+
+    if earliest is some(entry) and entry.sighting.time <= time { continue }
+    earliest = Entry { camera: number, sighting }
+  }
+
+  entry = try earliest
+  _ = cameras[entry.camera].unread.pop_front()
+  cameras[entry.camera].previous_time = entry.sighting.time
+  entry
+}
+
+type Answer = entry(Entry) | reading(AboutToRead) | backwards(RanBackwards) | ended
+
+fn answer_of(next: fn() -> Entry? fails AboutToRead | RanBackwards) -> Answer {
+  found = next() catch problem {
+    return match problem {
+      AboutToRead(read) => :reading(read)
+      RanBackwards(step) => :backwards(step)
+    }
+  }
+
+  if found is some(entry) { :entry(entry) } else { :ended }
+}
+
+fn announcer(camera: Int, times: [Int]) -> Announcer {
+  var left = Deque<Sighting>()
+  for at, time in times {
+    left.push_back(Sighting { time, photo: u32(at), species: u16(camera), animals: u16(at % 3) })
+  }
+
+  Announcer { camera, left, rng: random.stream(times.size, camera) }
+}
+
+fn expect_same_answers(times: List<List<Int>>, batch_size: BatchSize) {
+  sources = List.filled_by(times.size, camera => announcer(camera, times[camera]))
+  var plain = sources.map(source => PlainCamera { source })
+  var merger = Merger.new(sources, batch_size), final_answers = 0
+  while final_answers < 3 {
+    expected = answer_of(() => plain_next(edit plain, batch_size))
+    expect answer_of(() => merger.next()) == expected
+    if expected is :ended | :backwards(_) { final_answers += 1 }
+  }
+}
+
+type SmallBatch = Int where 1 <= it <= 9
+
+test "any streams, sorted or not" (times: List<List<Int>>, batch_size: SmallBatch, sorts: Bool) {
+  expect_same_answers(if sorts { times.map(stream => stream.sorted()) } else { times }, batch_size)
+}
+
+// Most gaps are tiny. Now and then there's a leap of any size, or a step back if that's allowed.
+fn wandering_times(edit rng: random.Rng, start: Int, may_step_back: Bool) -> List<Int> {
+  var times = List<Int>(), time = start
+  for _ in 0..rng.below(16) {
+    gap = match rng.below(100) {
+      0 | 1 => 1 << rng.below(63)
+      2 if may_step_back => -(1 << rng.below(63))
+      else => rng.below(4)
+    }
+
+    time = time.saturating_add(gap)
+    times.push(time)
+  }
+
+  times
+}
+
+type CameraCount = Int where 0 <= it <= 70
+
+test "streams with ties, leaps and steps back" (
+  seed: Int,
+  start: Int,
+  cameras: CameraCount,
+  batch_size: SmallBatch,
+  may_step_back: Bool,
+) {
+  var rng = random.new(seed)
+  times = List.filled_by(cameras, _ => wandering_times(edit rng, start, may_step_back))
+  expect_same_answers(times, batch_size)
+}
+
+test "no cameras, with a batch size that no buffer could have" {
+  expect_same_answers([], Int.max_value())
+}
