@@ -2,55 +2,53 @@
 
 import ./timeline { BatchSize, Sighting, Source }
 
-// A stream's unread sightings are `slots[next..end]`.
-type Cursor { next: Size, end: Size }
-
 // All the buffers are in `slots`, end to end. It's allocated once, and never grows.
+//
+// A buffer has `1 << offset_bits` slots, so a slot's number is its stream's number followed by an
+// offset. A batch always ends at its buffer's last slot. So a slot's number also says whether more
+// of the batch follows, and a stream needs no cursor.
 pub type Buffers<S: Source + Owned> {
   sources: List<S>,
-  cursors: List<Cursor>,
-  slots: List<Sighting>,
+  pub readonly slots: List<Sighting>,
   batch_size: BatchSize,
+  offset_bits: OffsetBits,
+  last_offset: Int,
 }
 
+type OffsetBits = Int where 0 <= it < 64
+
 pub fn Buffers.new(take sources: List<S>, batch_size: BatchSize) -> Buffers<S> {
-  cursors = List.filled(sources.size, Cursor { next: 0, end: 0 })
+  offset_bits = u64(batch_size - 1).bit_width()
+  last_offset = Int((u64(1) << offset_bits) - 1)
   blank = Sighting { time: 0, photo: 0, species: 0, animals: 0 }
-  slots = List.filled(sources.size * batch_size, blank)
-  Buffers { sources, cursors, slots, batch_size }
+  slots = List.filled(sources.size << offset_bits, blank)
+  Buffers { sources, slots, batch_size, offset_bits, last_offset }
 }
 
 pub fn Buffers.stream_count(self) -> Size { @sources.size }
 
-// Returns a stream's next sighting, or none if the stream has ended. It consumes
-// nothing, so it can be called again after a failure.
-pub fn Buffers.peek(edit self, stream: Int) -> Sighting? fails S.Failure {
-  if @cursors[stream].next == @cursors[stream].end and @refill(stream) == 0 { return none }
-  @slots[@cursors[stream].next]
+pub fn Buffers.stream_of(self, slot: Size) -> Size { slot >> @offset_bits }
+
+pub fn Buffers.ends_batch(self, slot: Size) -> Bool { slot & @last_offset == @last_offset }
+
+// Returns the slot of the stream's sighting after the one in `slot`, or none if the stream has
+// ended. It may overwrite the buffer, but it can be called again after a failure.
+pub fn Buffers.slot_after(edit self, slot: Size) -> Size? fails S.Failure {
+  if @ends_batch(slot) { @refill(@stream_of(slot)) } else { slot + 1 }
 }
 
-// Consumes the sighting that `peek` found.
-pub fn Buffers.pop(edit self, stream: Int) -> Sighting {
-  edit cursor = @cursors[stream]
-  if cursor.next == cursor.end { panic("a stream was popped with nothing in its buffer") }
-  cursor.next += 1
+// Reads a stream's next batch, and returns its first slot, or none if the stream has ended.
+pub fn Buffers.refill(edit self, stream: Size) -> Size? fails S.Failure {
+  end = (stream + 1) << @offset_bits
+  edit batch = @slots[end - @batch_size..end]
+  count = @sources[stream].read_batch(edit batch)
 
-  // Thousands of buffers are too many for the processor to follow, so ask early for the sighting
-  // that the stream's next win will need.
-  @slots.prefetch(cursor.next + 1)
-  @slots[cursor.next - 1]
-}
-
-// Returns the size of the batch. If the source fails, the buffer stays empty.
-fn Buffers.refill(edit self, stream: Int) -> Size fails S.Failure {
-  start = stream * @batch_size
-  count = @sources[stream].read_batch(edit @slots[start..start + @batch_size])
-
-  // To believe this count would be to hand out the next stream's sightings as this one's.
-  if count > @batch_size {
+  // To believe this count would be to hand out another stream's sightings as this one's.
+  if count > batch.size {
     panic("a source reported more sightings than its batch can hold")
   }
 
-  @cursors[stream] = Cursor { next: start, end: start + count }
-  count
+  if count == 0 { return none }
+  if count < batch.size { batch.copy_items(0, batch.size - count, count) }
+  end - count
 }

@@ -9,18 +9,24 @@ fn source_of(times: [Int]) -> ListSource {
 test "streams that are read in turn keep their own sightings across refills" {
   batch_size: BatchSize = each(1..=6)
   var buffers = Buffers.new([source_of([1, 2, 3, 4]), source_of([5, 6, 7, 8])], batch_size)
+  var slots = [buffers.refill(0), buffers.refill(1)]
   for step in 0..4 {
-    expect buffers.peek(0)?.time == 1 + step and buffers.peek(1)?.time == 5 + step
-    expect buffers.pop(0).time == 1 + step and buffers.pop(1).time == 5 + step
+    for stream in 0..2 {
+      slot = slots[stream] else panic("it ended early")
+      expect buffers.slots[slot].time == 1 + 4 * stream + step
+      expect buffers.stream_of(slot) == stream
+      slots[stream] = buffers.slot_after(slot)
+    }
   }
 
-  expect buffers.peek(0) is none and buffers.peek(1) is none
+  expect slots[0] is none and slots[1] is none
 }
 
-test "peeking consumes nothing" {
-  var buffers = Buffers.new([source_of([]), source_of([1, 2])], 1)
-  expect buffers.peek(0) is none
-  expect buffers.peek(1)?.time == 1 and buffers.peek(1)?.time == 1
+test "a short batch ends where a full one would" {
+  var buffers = Buffers.new([source_of([]), source_of([1, 2])], 3)
+  expect buffers.refill(0) is none and buffers.refill(1) == 6
+  expect buffers.slots[6].time == 1 and not buffers.ends_batch(6)
+  expect buffers.slots[7].time == 2 and buffers.ends_batch(7)
 }
 
 type Boastful {}
@@ -33,6 +39,6 @@ test "a source can't claim more sightings than its batch holds" {
   sim.allow_panics(1)
   expect tasks.isolated(() => {
     var buffers = Buffers.new([Boastful {}, Boastful {}], 4)
-    buffers.peek(0)
+    buffers.refill(0)
   }) fails tasks.StopReport { .. }
 }

@@ -25,12 +25,12 @@ pub fn LoserTree.new(keys: [SortKey]) -> LoserTree {
   LoserTree { losers, winner: winners[1] }
 }
 
-// Replaces the winner with its stream's next key, or with `exhausted`. Only the keys that lost to
-// it can win now, and they are all on its path to the root.
-pub fn LoserTree.replace_winner(edit self, key: SortKey) {
+// Replaces the winner, which is from `stream`, with that stream's next key or with `exhausted`.
+// Only the keys that lost to it can win now, and they are all on its path to the root.
+pub fn LoserTree.replace_winner(edit self, stream: Size, key: SortKey) {
   require @winner != exhausted
 
-  var winner = key, node = (@losers.size + sort_key.stream_of(@winner)) >> 1
+  var winner = key, node = (@losers.size + stream) >> 1
   while node > 0 {
     (winner, @losers[node]) = play(@losers[node], winner)
     node >>= 1

@@ -8,9 +8,9 @@ test "the winner is what a search of every stream finds" (first: List<Int?>, lat
   var tree = LoserTree.new(keys)
   for time in later {
     if tree.winner == exhausted { break }
-    stream = sort_key.stream_of(tree.winner)
+    stream = sort_key.slot_of(tree.winner)
     keys[stream] = key_for(time, stream)
-    tree.replace_winner(keys[stream])
+    tree.replace_winner(stream, keys[stream])
     expect tree.winner == keys.min()
   }
 
@@ -22,7 +22,7 @@ test "a tree of any size gives up tied streams in order" {
   var tree = LoserTree.new(List.filled_by(streams, stream => key_for(Int.max_value(), stream)))
   for stream in 0..streams {
     expect tree.winner == key_for(Int.max_value(), stream)
-    tree.replace_winner(exhausted)
+    tree.replace_winner(stream, exhausted)
   }
 
   expect tree.winner == exhausted

@@ -57,7 +57,7 @@ pub ListSource is Source {
 pub unique type Merger<S: Source + Owned> { buffers: Buffers<S>, phase: Phase }
 
 // The tree can't be built until every camera's first key is known.
-type Phase = starting(List<SortKey>) | merging(LoserTree)
+type Phase = starting(List<SortKey>) | merging(LoserTree) | stopped(RanBackwards)
 
 // Takes one source for each camera, in camera order. Nothing is read until an entry is asked for.
 pub fn Merger.new(take sources: List<S>, batch_size: BatchSize = default_batch_size) -> Merger<S> {
@@ -74,8 +74,12 @@ pub Merger<S: Source + Owned> is Iterator {
   fn next(edit self) -> Entry? fails RanBackwards | S.Failure {
     winner = @find_winner()
     if winner == exhausted { return none }
-    camera = sort_key.stream_of(winner)
-    Entry { camera, sighting: @buffers.pop(camera) }
+    slot = sort_key.slot_of(winner)
+
+    // Thousands of buffers are too many for the processor to follow, so ask for the next cache
+    // line.
+    @buffers.slots.prefetch(slot + 4)
+    Entry { camera: @buffers.stream_of(slot), sighting: @buffers.slots[slot] }
   }
 }
 
@@ -84,16 +88,19 @@ pub Merger<S: Source + Owned> is Iterator {
 fn Merger.find_winner(edit self) -> SortKey {
   match edit @phase {
     :merging(tree) => {
-      if tree.winner != exhausted {
-        (camera, time) = (sort_key.stream_of(tree.winner), sort_key.time_of(tree.winner))
-        tree.replace_winner(peek_key(edit @buffers, camera, time))
+      if tree.winner == exhausted { return exhausted }
+      key = read_key_after(edit @buffers, tree.winner) catch RanBackwards(problem) {
+        @phase = :stopped(problem)
+        fail problem
       }
 
+      tree.replace_winner(@buffers.stream_of(sort_key.slot_of(tree.winner)), key)
       tree.winner
     }
     :starting(keys) => {
       while keys.size < @buffers.stream_count() {
-        keys.push(peek_key(edit @buffers, keys.size, Int.min_value()))
+        slot = @buffers.refill(keys.size)
+        keys.push(slot.map(at => sort_key.pack(@buffers.slots[at].time, at)) else exhausted)
       }
 
       tree = LoserTree.new(keys)
@@ -101,16 +108,18 @@ fn Merger.find_winner(edit self) -> SortKey {
       @phase = :merging(tree)
       winner
     }
+    :stopped(problem) => fail problem
   }
 }
 
-// Returns the key of a camera's next sighting, which has to be no earlier than `previous_time`.
-fn peek_key<S: Source + Owned>(
-  edit buffers: Buffers<S>,
-  camera: Size,
-  previous_time: Int,
-) -> SortKey {
-  Sighting { time, photo, .. } = buffers.peek(camera) else return exhausted
-  if time < previous_time { fail RanBackwards { camera, photo, previous_time, time } }
-  sort_key.pack(time, camera)
+// Returns the key of the same camera's next sighting, which may take a new batch.
+fn read_key_after<S: Source + Owned>(edit buffers: Buffers<S>, key: SortKey) -> SortKey {
+  slot = buffers.slot_after(sort_key.slot_of(key)) else return exhausted
+  Sighting { time, photo, .. } = buffers.slots[slot]
+  previous_time = sort_key.time_of(key)
+  if time < previous_time {
+    fail RanBackwards { camera: buffers.stream_of(slot), photo, previous_time, time }
+  }
+
+  sort_key.pack(time, slot)
 }
