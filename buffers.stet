@@ -17,6 +17,8 @@ pub type Buffers<S: Source + Owned> {
 
 type OffsetBits = Int where 0 <= it < 64
 
+const slots_per_cache_line = 4
+
 pub fn Buffers.new(take sources: List<S>, batch_size: BatchSize) -> Buffers<S> {
   offset_bits = u64(batch_size - 1).bit_width()
   last_offset = Int((u64(1) << offset_bits) - 1)
@@ -29,7 +31,22 @@ pub fn Buffers.stream_count(self) -> Size { @sources.size }
 
 pub fn Buffers.stream_of(self, slot: Size) -> Size { slot >> @offset_bits }
 
-pub fn Buffers.ends_batch(self, slot: Size) -> Bool { slot & @last_offset == @last_offset }
+fn Buffers.ends_batch(self, slot: Size) -> Bool { slot & @last_offset == @last_offset }
+
+// Returns the time of the stream's sighting after the one in `slot`, unless it's in the next batch
+// or runs backwards. Thousands of buffers and sources are too many for the processor to follow, so
+// this also asks early for the memory that the stream will need next.
+pub inline fn Buffers.peek_time_after(self, slot: Size) -> Int? {
+  if @ends_batch(slot) {
+    @sources.prefetch(@stream_of(slot))
+    for line in 1..8 { @slots.prefetch(slot - line * slots_per_cache_line) }
+    return none
+  }
+
+  @slots.prefetch(slot + slots_per_cache_line)
+  time = @slots[slot + 1].time
+  if time >= @slots[slot].time { time } else { none }
+}
 
 // Returns the slot of the stream's sighting after the one in `slot`, or none if the stream has
 // ended. It may overwrite the buffer, but it can be called again after a failure.

@@ -29,6 +29,13 @@ test "a short batch ends where a full one would" {
   expect buffers.slots[7].time == 2 and buffers.ends_batch(7)
 }
 
+test "peeking stops at a step back, and at the end of a batch" {
+  var buffers = Buffers.new([source_of([1, 1, 0, 2, 3])], 4)
+  expect buffers.refill(0) == 0
+  expect buffers.peek_time_after(0) == 1 and buffers.peek_time_after(1) is none
+  expect buffers.peek_time_after(2) == 2 and buffers.peek_time_after(3) is none
+}
+
 type Boastful {}
 
 Boastful is Source {

@@ -1,42 +1,90 @@
 // A tournament among the streams' current keys, in which the smallest key wins.
+//
+// In a plain loser tree, each climb from a leaf to the root has to wait for the one before it. So
+// here the streams are divided into groups, each of which plays one key ahead. The winner is
+// replaced by the key that its group has queued, which climbs only the levels above the groups.
+// That key's own replacement then climbs only its group. There's still one comparison for each
+// level, but the processor can overlap the climbs of different groups.
 
 import ./sort_key { SortKey, exhausted }
 
+const top_levels = 4
+const group_count = 1 << top_levels
+
 // Node 1 is the root, and node n's children are 2n and 2n + 1, so node 0 isn't used. Each node
 // keeps the key that lost the match there, which includes its stream's number. The leaves aren't
-// stored: stream s would be at `losers.size + s`.
-pub type LoserTree { losers: List<SortKey>, pub readonly winner: SortKey }
+// stored: stream s would be at `losers.size + s`. Group g's root is node `group_count + g`.
+//
+// `queued[g]` is the key that has won group g, and will go up next. If the group couldn't play
+// ahead, it's still the key that went up last, and the group is stalled.
+pub type LoserTree {
+  losers: List<SortKey>,
+  queued: [SortKey; group_count],
+  group_levels: Levels,
+  pub readonly winner: SortKey,
+} where losers.size >= group_count
+
+type Levels = Int where 0 <= it < 64
 
 // Plays the whole tournament. `keys[s]` is stream s's first key, or `exhausted` if it has none.
+// Every group starts out stalled.
 pub fn LoserTree.new(keys: [SortKey]) -> LoserTree {
   tested claim result.winner == (keys.min() else exhausted)
 
-  // Sentinels fill the tree up to a power of two. That makes every path to the root as long as the
-  // others, so the processor can predict where the loop in `replace_winner` ends.
-  var leaves = 1
-  while leaves < keys.size { leaves *= 2 }
+  // Sentinels fill the tree up to a power of two, so every path to the root is as long as the rest.
+  var group_levels = 0
+  while group_count << group_levels < keys.size { group_levels += 1 }
 
-  var losers = List.filled(leaves, exhausted), winners = List.filled(2 * leaves, exhausted)
-  winners[leaves..leaves + keys.size].copy_from(keys)
-  for node in reverse 1..leaves {
-    (winners[node], losers[node]) = play(winners[2 * node], winners[2 * node + 1])
-  }
+  // The nodes hold their winners at first, which saves a second list.
+  var nodes = List.filled(group_count << group_levels, exhausted), queued = [exhausted; group_count]
+  for node in reverse 1..nodes.size { nodes[node] = play_children(nodes, keys, node).0 }
+  for group in 0..group_count { queued[group] = winner_at(nodes, keys, group_count + group) }
+  winner = nodes[1]
+  for node in 1..nodes.size { nodes[node] = play_children(nodes, keys, node).1 }
 
-  LoserTree { losers, winner: winners[1] }
+  LoserTree { losers: nodes, queued, group_levels, winner }
 }
 
-// Replaces the winner, which is from `stream`, with that stream's next key or with `exhausted`.
-// Only the keys that lost to it can win now, and they are all on its path to the root.
-pub fn LoserTree.replace_winner(edit self, stream: Size, key: SortKey) {
-  require @winner != exhausted
+fn winner_at(winners: [SortKey], keys: [SortKey], node: Size) -> SortKey {
+  if node < winners.size { winners[node] } else { keys.get(node - winners.size) else exhausted }
+}
 
-  var winner = key, node = (@losers.size + stream) >> 1
-  while node > 0 {
-    (winner, @losers[node]) = play(@losers[node], winner)
+fn play_children(winners: [SortKey], keys: [SortKey], node: Size) -> (SortKey, SortKey) {
+  play(winner_at(winners, keys, 2 * node), winner_at(winners, keys, 2 * node + 1))
+}
+
+// Here and below, `stream` is the winner's stream. If its group is stalled, the tree needs that
+// stream's next key before it can go on.
+pub fn LoserTree.is_stalled(self, stream: Size) -> Bool {
+  @queued[stream >> @group_levels] == @winner
+}
+
+// Gives a stalled group its stream's next key, or `exhausted`.
+pub fn LoserTree.resume(edit self, stream: Size, key: SortKey) { @climb_group(stream, key) }
+
+// Replaces the winner with the next smallest key. `peek` is given a key, and returns its stream and
+// that stream's next key. If it returns none, the group stalls.
+pub inline fn LoserTree.advance(edit self, stream: Size, peek: fn(SortKey) -> (Size, SortKey)?) {
+  group = stream >> @group_levels
+  rising = @queued[group]
+  @winner = climb(edit @losers, group_count + group, top_levels, rising)
+  if peek(rising) is some((rising_stream, key)) { @climb_group(rising_stream, key) }
+}
+
+inline fn LoserTree.climb_group(edit self, stream: Size, key: SortKey) {
+  @queued[stream >> @group_levels] = climb(edit @losers, @losers.size + stream, @group_levels, key)
+}
+
+// Plays a key against the losers in the `levels` nodes above `start`, and returns the winner. They
+// are the keys that lost to the one it replaces, so no other could win.
+inline fn climb(edit losers: [SortKey], start: Size, levels: Levels, key: SortKey) -> SortKey {
+  var winner = key, node = start
+  for _ in 0..levels {
     node >>= 1
+    (winner, losers[node]) = play(losers[node], winner)
   }
 
-  @winner = winner
+  winner
 }
 
 // Returns a match's winner and its loser. This compiles to one comparison and conditional moves.

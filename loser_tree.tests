@@ -10,11 +10,51 @@ test "the winner is what a search of every stream finds" (first: List<Int?>, lat
     if tree.winner == exhausted { break }
     stream = sort_key.slot_of(tree.winner)
     keys[stream] = key_for(time, stream)
-    tree.replace_winner(stream, keys[stream])
+    expect tree.is_stalled(stream)
+    tree.resume(stream, keys[stream])
+    tree.advance(stream, _ => none)
     expect tree.winner == keys.min()
   }
 
   expect tree.winner == (keys.min() else exhausted)
+}
+
+data Step { gap: u8, can_be_peeked: Bool }
+
+// Each step is a stream's next key. With more than 16 streams, some of them share a group.
+test "playing ahead gives every key in order" (starts: [u8; 40], steps: List<(u8, Step)>) {
+  var streams = List.filled_by(starts.size, stream => {
+    var keys = List<(SortKey, Bool)>(), time = Int(starts[stream])
+    keys.push((key_for(time, stream), true))
+    for (owner, step) in steps {
+      if owner % 40 != stream { continue }
+      time += 1 + step.gap
+      keys.push((key_for(time, stream), step.can_be_peeked))
+    }
+
+    keys
+  })
+
+  var tree = LoserTree.new(streams.map(keys => keys[0].0))
+  for expected in streams.flat_map(keys => keys.map(pair => pair.0)).sorted() {
+    expect tree.winner == expected
+    stream = sort_key.slot_of(expected)
+    if tree.is_stalled(stream) {
+      tree.resume(stream, after(streams, expected)?.0 else exhausted)
+    }
+
+    tree.advance(stream, key => {
+      (next, can_be_peeked) = try after(streams, key)
+      if can_be_peeked { (Size(sort_key.slot_of(key)), next) } else { none }
+    })
+  }
+
+  expect tree.winner == exhausted
+}
+
+fn after(streams: List<List<(SortKey, Bool)>>, key: SortKey) -> (SortKey, Bool)? {
+  keys = try streams.get(sort_key.slot_of(key))
+  keys.first_where(pair => pair.0 > key)
 }
 
 test "a tree of any size gives up tied streams in order" {
@@ -22,7 +62,8 @@ test "a tree of any size gives up tied streams in order" {
   var tree = LoserTree.new(List.filled_by(streams, stream => key_for(Int.max_value(), stream)))
   for stream in 0..streams {
     expect tree.winner == key_for(Int.max_value(), stream)
-    tree.replace_winner(stream, exhausted)
+    tree.resume(stream, exhausted)
+    tree.advance(stream, _ => none)
   }
 
   expect tree.winner == exhausted
@@ -30,5 +71,5 @@ test "a tree of any size gives up tied streams in order" {
 
 test "four thousand streams need twelve levels" {
   tree = LoserTree.new(List.filled_by(4000, stream => key_for(0, stream)))
-  expect tree.losers.size == 1 << 12
+  expect tree.losers.size == 1 << 12 and top_levels + tree.group_levels == 12
 }

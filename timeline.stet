@@ -75,10 +75,6 @@ pub Merger<S: Source + Owned> is Iterator {
     winner = @find_winner()
     if winner == exhausted { return none }
     slot = sort_key.slot_of(winner)
-
-    // Thousands of buffers are too many for the processor to follow, so ask for the next cache
-    // line.
-    @buffers.slots.prefetch(slot + 4)
     Entry { camera: @buffers.stream_of(slot), sighting: @buffers.slots[slot] }
   }
 }
@@ -89,12 +85,17 @@ fn Merger.find_winner(edit self) -> SortKey {
   match edit @phase {
     :merging(tree) => {
       if tree.winner == exhausted { return exhausted }
-      key = read_key_after(edit @buffers, tree.winner) catch RanBackwards(problem) {
-        @phase = :stopped(problem)
-        fail problem
+      camera = @buffers.stream_of(sort_key.slot_of(tree.winner))
+      if tree.is_stalled(camera) {
+        key = read_key_after(edit @buffers, tree.winner) catch RanBackwards(problem) {
+          @phase = :stopped(problem)
+          fail problem
+        }
+
+        tree.resume(camera, key)
       }
 
-      tree.replace_winner(@buffers.stream_of(sort_key.slot_of(tree.winner)), key)
+      tree.advance(camera, key => peek_key_after(@buffers, key))
       tree.winner
     }
     :starting(keys) => {
@@ -110,6 +111,15 @@ fn Merger.find_winner(edit self) -> SortKey {
     }
     :stopped(problem) => fail problem
   }
+}
+
+// Returns the camera and the key of its next sighting, if that's in the buffer and in order.
+// Anything else has to wait until the sighting before it has been returned.
+fn peek_key_after<S: Source + Owned>(buffers: Buffers<S>, key: SortKey) -> (Size, SortKey)? {
+  if key == exhausted { return none }
+  slot = sort_key.slot_of(key)
+  time = try buffers.peek_time_after(slot)
+  (buffers.stream_of(slot), sort_key.pack(time, slot + 1))
 }
 
 // Returns the key of the same camera's next sighting, which may take a new batch.
