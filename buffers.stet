@@ -11,11 +11,11 @@ pub type Buffers<S: Source + Owned> {
   sources: List<S>,
   pub readonly slots: List<Sighting>,
   batch_size: BatchSize,
-  offset_bits: OffsetBits,
+  pub readonly offset_bits: OffsetBits,
   last_offset: Int,
 }
 
-type OffsetBits = Int where 0 <= it < 64
+pub type OffsetBits = Int where 0 <= it < 64
 
 const slots_per_cache_line = 4
 

@@ -6,8 +6,6 @@
 // That key's own replacement then climbs only its group. There's still one comparison for each
 // level, but the processor can overlap the climbs of different groups.
 
-import ./sort_key { SortKey, exhausted }
-
 const top_levels = 4
 const group_count = 1 << top_levels
 
@@ -17,18 +15,19 @@ const group_count = 1 << top_levels
 //
 // `queued[g]` is the key that has won group g, and will go up next. If the group couldn't play
 // ahead, it's still the key that went up last, and the group is stalled.
-pub type LoserTree {
-  losers: List<SortKey>,
-  queued: [SortKey; group_count],
+pub type LoserTree<K: Plain + Ordered> {
+  losers: List<K>,
+  queued: [K; group_count],
   group_levels: Levels,
-  pub readonly winner: SortKey,
+  pub readonly winner: K,
 } where losers.size >= group_count
 
 type Levels = Int where 0 <= it < 64
 
 // Plays the whole tournament. `keys[s]` is stream s's first key, or `exhausted` if it has none.
 // Every group starts out stalled.
-pub fn LoserTree.new(keys: [SortKey]) -> LoserTree {
+pub fn LoserTree.new(keys: [K], exhausted: K) -> LoserTree<K> {
+  require keys.all(key => key <= exhausted)
   tested claim result.winner == (keys.min() else exhausted)
 
   // Sentinels fill the tree up to a power of two, so every path to the root is as long as the rest.
@@ -37,21 +36,45 @@ pub fn LoserTree.new(keys: [SortKey]) -> LoserTree {
 
   // The nodes hold their winners at first, which saves a second list.
   var nodes = List.filled(group_count << group_levels, exhausted), queued = [exhausted; group_count]
-  for node in reverse 1..nodes.size { nodes[node] = play_children(nodes, keys, node).0 }
-  for group in 0..group_count { queued[group] = winner_at(nodes, keys, group_count + group) }
+  for node in reverse 1..nodes.size { nodes[node] = play_children(nodes, keys, exhausted, node).0 }
+  for group in 0..group_count {
+    queued[group] = winner_at(nodes, keys, exhausted, group_count + group)
+  }
+
   winner = nodes[1]
-  for node in 1..nodes.size { nodes[node] = play_children(nodes, keys, node).1 }
+  for node in 1..nodes.size { nodes[node] = play_children(nodes, keys, exhausted, node).1 }
 
   LoserTree { losers: nodes, queued, group_levels, winner }
 }
 
-fn winner_at(winners: [SortKey], keys: [SortKey], node: Size) -> SortKey {
+fn winner_at<K: Plain + Ordered>(winners: [K], keys: [K], exhausted: K, node: Size) -> K {
   if node < winners.size { winners[node] } else { keys.get(node - winners.size) else exhausted }
 }
 
-fn play_children(winners: [SortKey], keys: [SortKey], node: Size) -> (SortKey, SortKey) {
-  play(winner_at(winners, keys, 2 * node), winner_at(winners, keys, 2 * node + 1))
+fn play_children<K: Plain + Ordered>(winners: [K], keys: [K], exhausted: K, node: Size) -> (K, K) {
+  play(
+    winner_at(winners, keys, exhausted, 2 * node),
+    winner_at(winners, keys, exhausted, 2 * node + 1),
+  )
 }
+
+// Becomes a copy of a tree with another type of key, whose order `convert` has to keep. This
+// allocates nothing if the tree was already as large.
+pub fn LoserTree.convert_from<K: Plain + Ordered, Other: Plain + Ordered>(
+  edit self,
+  other: LoserTree<Other>,
+  convert: fn(Other) -> K,
+) {
+  require @losers.size <= other.losers.size
+
+  @losers.grow_to(other.losers.size, @winner)
+  for node, key in other.losers { @losers[node] = convert(key) }
+  for group, key in other.queued { @queued[group] = convert(key) }
+  @group_levels = other.group_levels
+  @winner = convert(other.winner)
+}
+
+pub fn LoserTree.levels(self) -> Int { top_levels + @group_levels }
 
 // Here and below, `stream` is the winner's stream. If its group is stalled, the tree needs that
 // stream's next key before it can go on.
@@ -60,24 +83,24 @@ pub fn LoserTree.is_stalled(self, stream: Size) -> Bool {
 }
 
 // Gives a stalled group its stream's next key, or `exhausted`.
-pub fn LoserTree.resume(edit self, stream: Size, key: SortKey) { @climb_group(stream, key) }
+pub fn LoserTree.resume(edit self, stream: Size, key: K) { @climb_group(stream, key) }
 
 // Replaces the winner with the next smallest key. `peek` is given a key, and returns its stream and
 // that stream's next key. If it returns none, the group stalls.
-pub inline fn LoserTree.advance(edit self, stream: Size, peek: fn(SortKey) -> (Size, SortKey)?) {
+pub inline fn LoserTree.advance(edit self, stream: Size, peek: fn(K) -> (Size, K)?) {
   group = stream >> @group_levels
   rising = @queued[group]
   @winner = climb(edit @losers, group_count + group, top_levels, rising)
   if peek(rising) is some((rising_stream, key)) { @climb_group(rising_stream, key) }
 }
 
-inline fn LoserTree.climb_group(edit self, stream: Size, key: SortKey) {
+inline fn LoserTree.climb_group(edit self, stream: Size, key: K) {
   @queued[stream >> @group_levels] = climb(edit @losers, @losers.size + stream, @group_levels, key)
 }
 
 // Plays a key against the losers in the `levels` nodes above `start`, and returns the winner. They
 // are the keys that lost to the one it replaces, so no other could win.
-inline fn climb(edit losers: [SortKey], start: Size, levels: Levels, key: SortKey) -> SortKey {
+inline fn climb<K: Plain + Ordered>(edit losers: [K], start: Size, levels: Levels, key: K) -> K {
   var winner = key, node = start
   for _ in 0..levels {
     node >>= 1
@@ -89,7 +112,7 @@ inline fn climb(edit losers: [SortKey], start: Size, levels: Levels, key: SortKe
 
 // Returns a match's winner and its loser. This compiles to one comparison and conditional moves.
 // `(min(a, b), max(a, b))` compares twice, and makes the tree take nearly twice as long.
-fn play(a: SortKey, b: SortKey) -> (SortKey, SortKey) {
+fn play<K: Plain + Ordered>(a: K, b: K) -> (K, K) {
   claim result == (min(a, b), max(a, b))
 
   if a < b { (a, b) } else { (b, a) }

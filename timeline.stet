@@ -2,8 +2,10 @@
 
 pub module
 
+import hint
 import ./buffers { Buffers }
 import ./loser_tree { LoserTree }
+import ./short_key { KeyFormat, ShortKey }
 import ./sort_key { SortKey, exhausted }
 
 // Any Int is a valid time. All the cameras have to use one unit, such as milliseconds since 1970.
@@ -54,14 +56,29 @@ pub ListSource is Source {
 }
 
 // An iterator over the timeline. It's unique, since a copy would give the same sightings again.
-pub unique type Merger<S: Source + Owned> { buffers: Buffers<S>, phase: Phase }
+//
+// It uses `short_tree` for as long as the times fit in its keys. `long_tree` is kept ready to take
+// over, so that nothing has to be allocated partway through.
+pub unique type Merger<S: Source + Owned> {
+  buffers: Buffers<S>,
+  phase: Phase,
+  format: KeyFormat,
+  short_tree: LoserTree<ShortKey>,
+  long_tree: LoserTree<SortKey>,
+}
 
-// The tree can't be built until every camera's first key is known.
-type Phase = starting(List<SortKey>) | merging(LoserTree) | stopped(RanBackwards)
+// A tree can't be built until every camera's first key is known.
+type Phase = starting(List<SortKey>) | short_keys | long_keys | stopped(RanBackwards)
 
 // Takes one source for each camera, in camera order. Nothing is read until an entry is asked for.
 pub fn Merger.new(take sources: List<S>, batch_size: BatchSize = default_batch_size) -> Merger<S> {
-  Merger { buffers: Buffers.new(sources, batch_size), phase: :starting([]) }
+  Merger {
+    buffers: Buffers.new(sources, batch_size),
+    phase: :starting([]),
+    format: KeyFormat.new(0, 1),
+    short_tree: LoserTree<ShortKey>.new([], short_key.exhausted),
+    long_tree: LoserTree<SortKey>.new([], exhausted),
+  }
 }
 
 pub Merger<S: Source + Owned> is Iterator {
@@ -71,64 +88,109 @@ pub Merger<S: Source + Owned> is Iterator {
   // If a source fails, so does this call, but nothing is lost, and the next call tries it again.
   // If a camera runs backwards, the call after its last good sighting fails, and so do all later
   // calls.
-  fn next(edit self) -> Entry? fails RanBackwards | S.Failure {
-    winner = @find_winner()
-    if winner == exhausted { return none }
-    slot = sort_key.slot_of(winner)
+  inline fn next(edit self) -> Entry? fails RanBackwards | S.Failure {
+    // Only the usual step, which reads no source, goes into the caller's loop.
+    camera = @buffers.stream_of(@format.slot_of(@short_tree.winner))
+    is_usual = @phase is :short_keys and not @short_tree.is_stalled(camera)
+    slot = if is_usual { try @advance_short(camera) } else { try @find_next_slot() }
     Entry { camera: @buffers.stream_of(slot), sighting: @buffers.slots[slot] }
   }
 }
 
 // Between calls, the tree's winner is the sighting that was returned last. Replacing it now, and
 // not before it was returned, means that no sighting is in hand when a source fails.
-fn Merger.find_winner(edit self) -> SortKey {
-  match edit @phase {
-    :merging(tree) => {
-      if tree.winner == exhausted { return exhausted }
-      camera = @buffers.stream_of(sort_key.slot_of(tree.winner))
-      if tree.is_stalled(camera) {
-        key = read_key_after(edit @buffers, tree.winner) catch RanBackwards(problem) {
-          @phase = :stopped(problem)
-          fail problem
-        }
+fn Merger.find_next_slot(edit self) -> Size? {
+  hint.no_inline()
 
-        tree.resume(camera, key)
-      }
-
-      tree.advance(camera, key => peek_key_after(@buffers, key))
-      tree.winner
-    }
-    :starting(keys) => {
-      while keys.size < @buffers.stream_count() {
-        slot = @buffers.refill(keys.size)
-        keys.push(slot.map(at => sort_key.pack(@buffers.slots[at].time, at)) else exhausted)
-      }
-
-      tree = LoserTree.new(keys)
-      winner = tree.winner
-      @phase = :merging(tree)
-      winner
-    }
+  winner = match @phase {
+    :starting(_) => return @start()
+    :short_keys => @format.lengthen(@short_tree.winner)
+    :long_keys => @long_tree.winner
     :stopped(problem) => fail problem
   }
+
+  camera = @buffers.stream_of(try long_slot(winner))
+  if @phase is :short_keys {
+    key = @read_key_after(winner)
+    if @format.shorten(key) is some(short) {
+      @short_tree.resume(camera, short)
+      return @advance_short(camera)
+    }
+
+    @long_tree.convert_from(@short_tree, short => @format.lengthen(short))
+    @phase = :long_keys
+    @long_tree.resume(camera, key)
+  } else if @long_tree.is_stalled(camera) {
+    key = @read_key_after(winner)
+    @long_tree.resume(camera, key)
+  }
+
+  @advance_long(camera)
 }
 
-// Returns the camera and the key of its next sighting, if that's in the buffer and in order.
-// Anything else has to wait until the sighting before it has been returned.
-fn peek_key_after<S: Source + Owned>(buffers: Buffers<S>, key: SortKey) -> (Size, SortKey)? {
-  if key == exhausted { return none }
-  slot = sort_key.slot_of(key)
-  time = try buffers.peek_time_after(slot)
-  (buffers.stream_of(slot), sort_key.pack(time, slot + 1))
+// Reads each camera's first batch, builds the trees, and returns the first winner's slot.
+fn Merger.start(edit self) -> Size? {
+  hint.no_inline()
+
+  :starting(keys) = edit @phase else panic("the merge has started already")
+  keys.reserve(@buffers.stream_count() - keys.size)
+  while keys.size < @buffers.stream_count() {
+    slot = @buffers.refill(keys.size)
+    keys.push(slot.map(at => sort_key.pack(@buffers.slots[at].time, at)) else exhausted)
+  }
+
+  @long_tree = LoserTree.new(keys, exhausted)
+  earliest = sort_key.time_of(@long_tree.winner)
+  has_sightings = @long_tree.winner != exhausted
+  if has_sightings {
+    @format = KeyFormat.new(earliest, @long_tree.levels() + @buffers.offset_bits)
+  }
+
+  if has_sightings and keys.all(key => @format.shorten(key) is not none) {
+    @phase = :short_keys
+    @short_tree.convert_from(@long_tree, key => @format.shorten(key) else panic("it was checked"))
+  } else {
+    @phase = :long_keys
+  }
+
+  long_slot(@long_tree.winner)
+}
+
+// Replaces the winner, which is from `camera`, and returns the new winner's slot.
+inline fn Merger.advance_short(edit self, camera: Size) -> Size? {
+  @short_tree.advance(camera, key => {
+    // The sentinel's slot is all ones, so it looks like the end of a batch.
+    slot = @format.slot_of(key)
+    time = try @buffers.peek_time_after(slot)
+    if time > @format.latest { return none }
+    (@buffers.stream_of(slot), @format.pack(time, slot + 1))
+  })
+
+  if @short_tree.winner == short_key.exhausted { none } else { @format.slot_of(@short_tree.winner) }
+}
+
+inline fn Merger.advance_long(edit self, camera: Size) -> Size? {
+  @long_tree.advance(camera, key => {
+    slot = try long_slot(key)
+    (@buffers.stream_of(slot), sort_key.pack(try @buffers.peek_time_after(slot), slot + 1))
+  })
+
+  long_slot(@long_tree.winner)
+}
+
+fn long_slot(key: SortKey) -> Size? {
+  if key == exhausted { none } else { sort_key.slot_of(key) }
 }
 
 // Returns the key of the same camera's next sighting, which may take a new batch.
-fn read_key_after<S: Source + Owned>(edit buffers: Buffers<S>, key: SortKey) -> SortKey {
-  slot = buffers.slot_after(sort_key.slot_of(key)) else return exhausted
-  Sighting { time, photo, .. } = buffers.slots[slot]
+fn Merger.read_key_after(edit self, key: SortKey) -> SortKey {
+  slot = @buffers.slot_after(sort_key.slot_of(key)) else return exhausted
+  Sighting { time, photo, .. } = @buffers.slots[slot]
   previous_time = sort_key.time_of(key)
   if time < previous_time {
-    fail RanBackwards { camera: buffers.stream_of(slot), photo, previous_time, time }
+    problem = RanBackwards { camera: @buffers.stream_of(slot), photo, previous_time, time }
+    @phase = :stopped(problem)
+    fail problem
   }
 
   sort_key.pack(time, slot)

@@ -213,3 +213,37 @@ test "nothing is allocated after the first entry" {
 
   expect count == 9 * 300
 }
+
+test "nothing is allocated when the times outgrow short keys" {
+  times = List.filled_by(300, at => if at < 150 { at } else { Int.max_value() })
+  var merger = merger_of(streams_at(List.filled(40, times)), 4)
+  var count = Int(merger.next() is not none)
+  expect merger.phase is :short_keys
+  expect sim.bytes_allocated(() => {
+    while merger.next() is not none { count += 1 }
+  }) == 0
+
+  expect count == 40 * 300 and merger.phase is :long_keys
+}
+
+// A source that checks its own camera might fail with the same type as the merger does.
+type Picky { reads: Int = 0 }
+
+Picky is Source {
+  fn read_batch(edit self, edit batch: [Sighting]) -> Size fails RanBackwards {
+    @reads += 1
+    if @reads == 2 {
+      fail RanBackwards { camera: 9, photo: 9, previous_time: 9, time: 0 }
+    }
+
+    batch[0] = Sighting { time: @reads, photo: 0, species: 0, animals: 0 }
+    1
+  }
+}
+
+test "a source's own RanBackwards is retried like any other failure" {
+  var merger = Merger.new([Picky {}])
+  expect merger.next()?.sighting.time == 1
+  expect merger.next() fails RanBackwards { camera: 9, .. }
+  expect merger.next()?.sighting.time == 3
+}

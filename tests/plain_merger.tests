@@ -128,3 +128,13 @@ test "streams with ties, leaps and steps back" (
 test "no cameras, with a batch size that no buffer could have" {
   expect_same_answers([], Int.max_value())
 }
+
+// Short keys run out near a power of two, which depends on the cameras and the batch size.
+test "a leap to the edge of what short keys hold" {
+  (start, batch_size) = each((Int.min_value(), 1), (-7, 2), (0, 3))
+  edge = start + (1 << each(57..=60)) - each(1, 2, 3)
+  leaper = each(List.filled(1, start), [start, start], [])
+  times = leaper + [edge, edge + 1, edge + 1]
+  others = List.filled(each(0, 15, 31), [start + 1, start + 1, edge].list())
+  expect_same_answers(others + [times], batch_size)
+}
