@@ -8,6 +8,7 @@
 
 const top_levels = 4
 const group_count = 1 << top_levels
+const unrolled_levels = 8
 
 // Node 1 is the root, and node n's children are 2n and 2n + 1, so node 0 isn't used. Each node
 // keeps the key that lost the match there, which includes its stream's number. The leaves aren't
@@ -83,28 +84,45 @@ pub fn LoserTree.is_stalled(self, stream: Size) -> Bool {
 }
 
 // Gives a stalled group its stream's next key, or `exhausted`.
-pub fn LoserTree.resume(edit self, stream: Size, key: K) { @climb_group(stream, key) }
+pub fn LoserTree.resume(edit self, stream: Size, key: K) {
+  group_winner = @climb_group(stream, key)
+  @queued[stream >> @group_levels] = group_winner
+}
 
 // Replaces the winner with the next smallest key. `peek` is given a key, and returns its stream and
 // that stream's next key. If it returns none, the group stalls.
 pub inline fn LoserTree.advance(edit self, stream: Size, peek: fn(K) -> (Size, K)?) {
   group = stream >> @group_levels
   rising = @queued[group]
-  @winner = climb(edit @losers, group_count + group, top_levels, rising)
-  if peek(rising) is some((rising_stream, key)) { @climb_group(rising_stream, key) }
+  var winner = rising
+  for level in 1..=top_levels {
+    node = (group_count + group) >> level
+    (winner, @losers[node]) = play(@losers[node], winner)
+  }
+
+  @winner = winner
+  if peek(rising) is some((rising_stream, key)) {
+    @queued[group] = @climb_group(rising_stream, key)
+  }
 }
 
-inline fn LoserTree.climb_group(edit self, stream: Size, key: K) {
-  @queued[stream >> @group_levels] = climb(edit @losers, @losers.size + stream, @group_levels, key)
-}
+// Plays a stream's new key up to the root of its group, and returns the group's winner.
+inline fn LoserTree.climb_group(edit self, stream: Size, key: K) -> K {
+  require stream < @losers.size
 
-// Plays a key against the losers in the `levels` nodes above `start`, and returns the winner. They
-// are the keys that lost to the one it replaces, so no other could win.
-inline fn climb<K: Plain + Ordered>(edit losers: [K], start: Size, levels: Levels, key: K) -> K {
-  var winner = key, node = start
-  for _ in 0..levels {
+  var winner = key, node = (@losers.size + stream) >> 1
+
+  // Unrolling the levels that thousands of streams need saves a branch on each.
+  if @group_levels >= unrolled_levels {
+    for _ in 0..unrolled_levels {
+      (winner, @losers[node]) = play(@losers[node], winner)
+      node >>= 1
+    }
+  }
+
+  while node >= group_count {
+    (winner, @losers[node]) = play(@losers[node], winner)
     node >>= 1
-    (winner, losers[node]) = play(losers[node], winner)
   }
 
   winner

@@ -10,31 +10,35 @@ pub type ShortKey = u64
 // As with a SortKey, this loses to every real key.
 pub const exhausted: ShortKey = 0xffff_ffff_ffff_ffff
 
-pub type SlotBits = Int where 1 <= it < 64
+// No list has more than 2^56 items.
+pub type SlotBits = Int where 1 <= it <= 56
 
-// Says how one merge packs its keys. They can hold the times from `earliest` to `latest`.
-pub type KeyFormat { earliest: Int, pub readonly latest: Int, slot_bits: SlotBits, slot_mask: Int }
+// Says how one merge packs its keys. They can hold the times from `earliest` to `earliest + span`.
+pub type KeyFormat { earliest: Int, span: u64, slot_bits: SlotBits, slot_mask: Size }
+  where span < exhausted >> slot_bits,
+    slot_mask == (1 << slot_bits) - 1,
+    i128(earliest) + span <= Int.max_value()
 
 pub fn KeyFormat.new(earliest: Int, slot_bits: SlotBits) -> KeyFormat {
   // The highest count isn't used, since with the last slot it would be `exhausted`.
-  longest_span = Int(exhausted >> slot_bits) - 1
-  latest = earliest.checked_add(longest_span) else Int.max_value()
-  KeyFormat { earliest, latest, slot_bits, slot_mask: Int((u64(1) << slot_bits) - 1) }
+  span = min(i128(exhausted >> slot_bits) - 1, i128(Int.max_value()) - earliest)
+  KeyFormat { earliest, span: u64(span), slot_bits, slot_mask: (1 << slot_bits) - 1 }
 }
 
-pub fn KeyFormat.pack(self, time: Int, slot: Size) -> ShortKey {
-  require @earliest <= time <= @latest, slot <= @slot_mask
+// Returns none if the time is out of range.
+pub inline fn KeyFormat.pack(self, time: Int, slot: Size) -> ShortKey? {
+  require slot <= @slot_mask
 
-  (u64(time - @earliest) << @slot_bits) + u64(slot)
+  // A time before the earliest wraps around to more than the span, so one test covers both ends.
+  ticks = u64.wrap(time -% @earliest)
+  if ticks <= @span { (ticks << @slot_bits) | u64(slot) } else { none }
 }
 
-pub fn KeyFormat.slot_of(self, key: ShortKey) -> Int { Int.wrap(key) & @slot_mask }
+pub fn KeyFormat.slot_of(self, key: ShortKey) -> Size { Int(key & u64(@slot_mask)) }
 
-// Returns none if the key's time is out of range.
 pub fn KeyFormat.shorten(self, key: SortKey) -> ShortKey? {
   if key == sort_key.exhausted { return exhausted }
-  time = sort_key.time_of(key)
-  if @earliest <= time <= @latest { @pack(time, sort_key.slot_of(key)) } else { none }
+  @pack(sort_key.time_of(key), sort_key.slot_of(key))
 }
 
 pub fn KeyFormat.lengthen(self, key: ShortKey) -> SortKey {

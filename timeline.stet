@@ -162,8 +162,7 @@ inline fn Merger.advance_short(edit self, camera: Size) -> Size? {
     // The sentinel's slot is all ones, so it looks like the end of a batch.
     slot = @format.slot_of(key)
     time = try @buffers.peek_time_after(slot)
-    if time > @format.latest { return none }
-    (@buffers.stream_of(slot), @format.pack(time, slot + 1))
+    (@buffers.stream_of(slot), try @format.pack(time, slot + 1))
   })
 
   if @short_tree.winner == short_key.exhausted { none } else { @format.slot_of(@short_tree.winner) }
