@@ -6,6 +6,41 @@
 // That key's own replacement then climbs only its group. There's still one comparison for each
 // level, but the processor can overlap the climbs of different groups.
 
+import ./short_key
+import ./sort_key
+
+pub trait TreeKey: Plain + Ordered {
+  // The key of a stream that has run out, which loses to every other.
+  const exhausted: Self
+
+  // Returns a match's winner and its loser, with one comparison and no branch.
+  play(self, other: Self) -> (Self, Self)
+}
+
+pub i128 is TreeKey {
+  exhausted = sort_key.exhausted
+
+  // `(min(a, b), max(a, b))` compares twice, and makes the tree take nearly twice as long.
+  fn play(self, other: i128) -> (i128, i128) {
+    claim result == (min(self, other), max(self, other))
+
+    if self < other { (self, other) } else { (other, self) }
+  }
+}
+
+pub u64 is TreeKey {
+  exhausted = short_key.exhausted
+
+  // At this width an `if` compiles to two comparisons, so the loser is found by canceling the
+  // winner.
+  fn play(self, other: u64) -> (u64, u64) {
+    claim result == (min(self, other), max(self, other))
+
+    winner = min(self, other)
+    (winner, self ^ other ^ winner)
+  }
+}
+
 const top_levels = 4
 const group_count = 1 << top_levels
 const unrolled_levels = 8
@@ -16,7 +51,7 @@ const unrolled_levels = 8
 //
 // `queued[g]` is the key that has won group g, and will go up next. If the group couldn't play
 // ahead, it's still the key that went up last, and the group is stalled.
-pub type LoserTree<K: Plain + Ordered> {
+pub type LoserTree<K: TreeKey> {
   losers: List<K>,
   queued: [K; group_count],
   group_levels: Levels,
@@ -27,41 +62,35 @@ type Levels = Int where 0 <= it < 64
 
 // Plays the whole tournament. `keys[s]` is stream s's first key, or `exhausted` if it has none.
 // Every group starts out stalled.
-pub fn LoserTree.new(keys: [K], exhausted: K) -> LoserTree<K> {
-  require keys.all(key => key <= exhausted)
-  tested claim result.winner == (keys.min() else exhausted)
+pub fn LoserTree.new(keys: [K]) -> LoserTree<K> {
+  tested claim result.winner == (keys.min() else K.exhausted)
 
   // Sentinels fill the tree up to a power of two, so every path to the root is as long as the rest.
   var group_levels = 0
   while group_count << group_levels < keys.size { group_levels += 1 }
 
   // The nodes hold their winners at first, which saves a second list.
-  var nodes = List.filled(group_count << group_levels, exhausted), queued = [exhausted; group_count]
-  for node in reverse 1..nodes.size { nodes[node] = play_children(nodes, keys, exhausted, node).0 }
-  for group in 0..group_count {
-    queued[group] = winner_at(nodes, keys, exhausted, group_count + group)
-  }
-
+  var nodes = List.filled(group_count << group_levels, K.exhausted)
+  var queued = [K.exhausted; group_count]
+  for node in reverse 1..nodes.size { nodes[node] = play_children(nodes, keys, node).0 }
+  for group in 0..group_count { queued[group] = winner_at(nodes, keys, group_count + group) }
   winner = nodes[1]
-  for node in 1..nodes.size { nodes[node] = play_children(nodes, keys, exhausted, node).1 }
+  for node in 1..nodes.size { nodes[node] = play_children(nodes, keys, node).1 }
 
   LoserTree { losers: nodes, queued, group_levels, winner }
 }
 
-fn winner_at<K: Plain + Ordered>(winners: [K], keys: [K], exhausted: K, node: Size) -> K {
-  if node < winners.size { winners[node] } else { keys.get(node - winners.size) else exhausted }
+fn winner_at<K: TreeKey>(winners: [K], keys: [K], node: Size) -> K {
+  if node < winners.size { winners[node] } else { keys.get(node - winners.size) else K.exhausted }
 }
 
-fn play_children<K: Plain + Ordered>(winners: [K], keys: [K], exhausted: K, node: Size) -> (K, K) {
-  play(
-    winner_at(winners, keys, exhausted, 2 * node),
-    winner_at(winners, keys, exhausted, 2 * node + 1),
-  )
+fn play_children<K: TreeKey>(winners: [K], keys: [K], node: Size) -> (K, K) {
+  winner_at(winners, keys, 2 * node).play(winner_at(winners, keys, 2 * node + 1))
 }
 
 // Becomes a copy of a tree with another type of key, whose order `convert` has to keep. This
 // allocates nothing if the tree was already as large.
-pub fn LoserTree.convert_from<K: Plain + Ordered, Other: Plain + Ordered>(
+pub fn LoserTree.convert_from<K: TreeKey, Other: TreeKey>(
   edit self,
   other: LoserTree<Other>,
   convert: fn(Other) -> K,
@@ -97,7 +126,7 @@ pub inline fn LoserTree.advance(edit self, stream: Size, peek: fn(K) -> (Size, K
   var winner = rising
   for level in 1..=top_levels {
     node = (group_count + group) >> level
-    (winner, @losers[node]) = play(@losers[node], winner)
+    (winner, @losers[node]) = @losers[node].play(winner)
   }
 
   @winner = winner
@@ -115,23 +144,15 @@ inline fn LoserTree.climb_group(edit self, stream: Size, key: K) -> K {
   // Unrolling the levels that thousands of streams need saves a branch on each.
   if @group_levels >= unrolled_levels {
     for _ in 0..unrolled_levels {
-      (winner, @losers[node]) = play(@losers[node], winner)
+      (winner, @losers[node]) = @losers[node].play(winner)
       node >>= 1
     }
   }
 
   while node >= group_count {
-    (winner, @losers[node]) = play(@losers[node], winner)
+    (winner, @losers[node]) = @losers[node].play(winner)
     node >>= 1
   }
 
   winner
-}
-
-// Returns a match's winner and its loser. This compiles to one comparison and conditional moves.
-// `(min(a, b), max(a, b))` compares twice, and makes the tree take nearly twice as long.
-fn play<K: Plain + Ordered>(a: K, b: K) -> (K, K) {
-  claim result == (min(a, b), max(a, b))
-
-  if a < b { (a, b) } else { (b, a) }
 }

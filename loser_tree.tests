@@ -7,7 +7,7 @@ fn key_for(time: Int?, stream: Size) -> SortKey {
 // A time of none ends its stream. The times needn't rise, since the tree doesn't rely on that.
 test "the winner is what a search of every stream finds" (first: List<Int?>, later: List<Int?>) {
   var keys = List.filled_by(first.size, stream => key_for(first[stream], stream))
-  var tree = LoserTree.new(keys, exhausted)
+  var tree = LoserTree.new(keys)
   for time in later {
     if tree.winner == exhausted { break }
     stream = sort_key.slot_of(tree.winner)
@@ -37,7 +37,7 @@ test "playing ahead gives every key in order" (starts: [u8; 40], steps: List<(u8
     keys
   })
 
-  var tree = LoserTree.new(streams.map(keys => keys[0].0), exhausted)
+  var tree = LoserTree.new(streams.map(keys => keys[0].0))
   for expected in streams.flat_map(keys => keys.map(pair => pair.0)).sorted() {
     expect tree.winner == expected
     stream = sort_key.slot_of(expected)
@@ -61,8 +61,7 @@ fn after(streams: List<List<(SortKey, Bool)>>, key: SortKey) -> (SortKey, Bool)?
 
 test "a tree of any size gives up tied streams in order" {
   streams = each(0..=33)
-  var tree =
-    LoserTree.new(List.filled_by(streams, stream => key_for(Int.max_value(), stream)), exhausted)
+  var tree = LoserTree.new(List.filled_by(streams, stream => key_for(Int.max_value(), stream)))
   for stream in 0..streams {
     expect tree.winner == key_for(Int.max_value(), stream)
     tree.resume(stream, exhausted)
@@ -73,19 +72,19 @@ test "a tree of any size gives up tied streams in order" {
 }
 
 test "four thousand streams need twelve levels" {
-  tree = LoserTree.new(List.filled_by(4000, stream => key_for(0, stream)), exhausted)
+  tree = LoserTree.new(List.filled_by(4000, stream => key_for(0, stream)))
   expect tree.losers.size == 1 << 12 and tree.levels() == 12
 }
 
 test "a tree carries on with another type of key" {
-  narrow = LoserTree.new(List.filled_by(40, stream => u8(39 - stream)), 255)
-  var wide = LoserTree<Int>.new([], 255)
-  wide.convert_from(narrow, key => Int(key))
+  short = LoserTree.new(List.filled_by(40, stream => u64(39 - stream)))
+  var long = LoserTree<SortKey>.new([])
+  long.convert_from(short, key => if key == short_key.exhausted { exhausted } else { i128(key) })
   for stream in reverse 0..40 {
-    expect wide.winner == 39 - stream
-    wide.resume(stream, 255)
-    wide.advance(stream, _ => none)
+    expect long.winner == 39 - stream
+    long.resume(stream, exhausted)
+    long.advance(stream, _ => none)
   }
 
-  expect wide.winner == 255
+  expect long.winner == exhausted
 }

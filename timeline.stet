@@ -76,8 +76,8 @@ pub fn Merger.new(take sources: List<S>, batch_size: BatchSize = default_batch_s
     buffers: Buffers.new(sources, batch_size),
     phase: :starting([]),
     format: KeyFormat.new(0, 1),
-    short_tree: LoserTree<ShortKey>.new([], short_key.exhausted),
-    long_tree: LoserTree<SortKey>.new([], exhausted),
+    short_tree: LoserTree<ShortKey>.new([]),
+    long_tree: LoserTree<SortKey>.new([]),
   }
 }
 
@@ -139,7 +139,7 @@ fn Merger.start(edit self) -> Size? {
     keys.push(slot.map(at => sort_key.pack(@buffers.slots[at].time, at)) else exhausted)
   }
 
-  @long_tree = LoserTree.new(keys, exhausted)
+  @long_tree = LoserTree.new(keys)
   earliest = sort_key.time_of(@long_tree.winner)
   has_sightings = @long_tree.winner != exhausted
   if has_sightings {
