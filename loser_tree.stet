@@ -60,6 +60,12 @@ pub type LoserTree<K: TreeKey> {
 
 type Levels = Int where 0 <= it < 64
 
+// A tree of no streams, to be replaced or converted into.
+pub fn LoserTree.empty() -> LoserTree<K> {
+  queued = [K.exhausted; group_count]
+  LoserTree { losers: queued.list(), queued, group_levels: 0, winner: K.exhausted }
+}
+
 // Plays the whole tournament. `keys[s]` is stream s's first key, or `exhausted` if it has none.
 // Every group starts out stalled.
 pub fn LoserTree.new(keys: [K]) -> LoserTree<K> {

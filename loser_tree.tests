@@ -78,7 +78,7 @@ test "four thousand streams need twelve levels" {
 
 test "a tree carries on with another type of key" {
   short = LoserTree.new(List.filled_by(40, stream => u64(39 - stream)))
-  var long = LoserTree<SortKey>.new([])
+  var long = LoserTree<SortKey>.empty()
   long.convert_from(short, key => if key == short_key.exhausted { exhausted } else { i128(key) })
   for stream in reverse 0..40 {
     expect long.winner == 39 - stream

@@ -76,8 +76,8 @@ pub fn Merger.new(take sources: List<S>, batch_size: BatchSize = default_batch_s
     buffers: Buffers.new(sources, batch_size),
     phase: :starting([]),
     format: KeyFormat.new(0, 1),
-    short_tree: LoserTree<ShortKey>.new([]),
-    long_tree: LoserTree<SortKey>.new([]),
+    short_tree: LoserTree<ShortKey>.empty(),
+    long_tree: LoserTree<SortKey>.empty(),
   }
 }
 
@@ -89,49 +89,33 @@ pub Merger<S: Source + Owned> is Iterator {
   // If a camera runs backwards, the call after its last good sighting fails, and so do all later
   // calls.
   inline fn next(edit self) -> Entry? fails RanBackwards | S.Failure {
-    // Only the usual step, which reads no source, goes into the caller's loop.
-    camera = @buffers.stream_of(@format.slot_of(@short_tree.winner))
-    is_usual = @phase is :short_keys and not @short_tree.is_stalled(camera)
-    slot = if is_usual { try @advance_short(camera) } else { try @find_next_slot() }
+    // Between calls, the tree's winner is the sighting that was returned last. Replacing it now,
+    // and not before it was returned, means that no sighting is in hand when a source fails.
+    slot = try if @phase is :short_keys {
+      camera = @buffers.stream_of(@format.slot_of(@short_tree.winner))
+      if @short_tree.is_stalled(camera) {
+        @resume_and_advance_short(camera)
+      } else {
+        @advance_short(camera)
+      }
+    } else if @phase is :long_keys {
+      camera = @buffers.stream_of(try long_slot(@long_tree.winner))
+      if @long_tree.is_stalled(camera) { @resume_long(camera) }
+      @advance_long(camera)
+    } else {
+      @start()
+    }
+
     Entry { camera: @buffers.stream_of(slot), sighting: @buffers.slots[slot] }
   }
 }
 
-// Between calls, the tree's winner is the sighting that was returned last. Replacing it now, and
-// not before it was returned, means that no sighting is in hand when a source fails.
-fn Merger.find_next_slot(edit self) -> Size? {
-  hint.no_inline()
-
-  winner = match @phase {
-    :starting(_) => return @start()
-    :short_keys => @format.lengthen(@short_tree.winner)
-    :long_keys => @long_tree.winner
-    :stopped(problem) => fail problem
-  }
-
-  camera = @buffers.stream_of(try long_slot(winner))
-  if @phase is :short_keys {
-    key = @read_key_after(winner)
-    if @format.shorten(key) is some(short) {
-      @short_tree.resume(camera, short)
-      return @advance_short(camera)
-    }
-
-    @long_tree.convert_from(@short_tree, short => @format.lengthen(short))
-    @phase = :long_keys
-    @long_tree.resume(camera, key)
-  } else if @long_tree.is_stalled(camera) {
-    key = @read_key_after(winner)
-    @long_tree.resume(camera, key)
-  }
-
-  @advance_long(camera)
-}
-
-// Reads each camera's first batch, builds the trees, and returns the first winner's slot.
+// Reads each camera's first batch, builds the trees, and returns the first winner's slot. A merge
+// that has stopped fails here, which keeps that test out of the caller's loop.
 fn Merger.start(edit self) -> Size? {
   hint.no_inline()
 
+  if @phase is :stopped(problem) { fail problem }
   :starting(keys) = edit @phase else panic("the merge has started already")
   keys.reserve(@buffers.stream_count() - keys.size)
   while keys.size < @buffers.stream_count() {
@@ -168,6 +152,23 @@ inline fn Merger.advance_short(edit self, camera: Size) -> Size? {
   if @short_tree.winner == short_key.exhausted { none } else { @format.slot_of(@short_tree.winner) }
 }
 
+// Moves to long keys if the camera's next time doesn't fit in a short one.
+fn Merger.resume_and_advance_short(edit self, camera: Size) -> Size? {
+  hint.no_inline()
+
+  if @short_tree.winner == short_key.exhausted { return none }
+  key = @read_key_after(@format.lengthen(@short_tree.winner))
+  if @format.shorten(key) is some(short) {
+    @short_tree.resume(camera, short)
+    return @advance_short(camera)
+  }
+
+  @long_tree.convert_from(@short_tree, short => @format.lengthen(short))
+  @phase = :long_keys
+  @long_tree.resume(camera, key)
+  @advance_long(camera)
+}
+
 inline fn Merger.advance_long(edit self, camera: Size) -> Size? {
   @long_tree.advance(camera, key => {
     slot = try long_slot(key)
@@ -175,6 +176,13 @@ inline fn Merger.advance_long(edit self, camera: Size) -> Size? {
   })
 
   long_slot(@long_tree.winner)
+}
+
+fn Merger.resume_long(edit self, camera: Size) {
+  hint.no_inline()
+
+  key = @read_key_after(@long_tree.winner)
+  @long_tree.resume(camera, key)
 }
 
 fn long_slot(key: SortKey) -> Size? {
