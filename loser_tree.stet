@@ -60,6 +60,9 @@ pub type LoserTree<K: TreeKey> {
 
 type Levels = Int where 0 <= it < 64
 
+// Sentinels fill a tree up to a power of two, so every path to the root is as long as the rest.
+pub fn levels_for(streams: Size) -> Int { u64(max(streams, group_count) - 1).bit_width() }
+
 // A tree of no streams, to be replaced or converted into.
 pub fn LoserTree.empty() -> LoserTree<K> {
   queued = [K.exhausted; group_count]
@@ -71,9 +74,7 @@ pub fn LoserTree.empty() -> LoserTree<K> {
 pub fn LoserTree.new(keys: [K]) -> LoserTree<K> {
   tested claim result.winner == (keys.min() else K.exhausted)
 
-  // Sentinels fill the tree up to a power of two, so every path to the root is as long as the rest.
-  var group_levels = 0
-  while group_count << group_levels < keys.size { group_levels += 1 }
+  group_levels = levels_for(keys.size) - top_levels
 
   // The nodes hold their winners at first, which saves a second list.
   var nodes = List.filled(group_count << group_levels, K.exhausted)
@@ -94,8 +95,13 @@ fn play_children<K: TreeKey>(winners: [K], keys: [K], node: Size) -> (K, K) {
   winner_at(winners, keys, 2 * node).play(winner_at(winners, keys, 2 * node + 1))
 }
 
+// Makes room to convert `other`. That memory isn't touched unless the conversion happens.
+pub fn LoserTree.reserve_for<K: TreeKey, Other: TreeKey>(edit self, other: LoserTree<Other>) {
+  @losers.reserve(other.losers.size - @losers.size)
+}
+
 // Becomes a copy of a tree with another type of key, whose order `convert` has to keep. This
-// allocates nothing if the tree was already as large.
+// allocates nothing after `reserve_for`.
 pub fn LoserTree.convert_from<K: TreeKey, Other: TreeKey>(
   edit self,
   other: LoserTree<Other>,
@@ -109,8 +115,6 @@ pub fn LoserTree.convert_from<K: TreeKey, Other: TreeKey>(
   @group_levels = other.group_levels
   @winner = convert(other.winner)
 }
-
-pub fn LoserTree.levels(self) -> Int { top_levels + @group_levels }
 
 // Here and below, `stream` is the winner's stream. If its group is stalled, the tree needs that
 // stream's next key before it can go on.

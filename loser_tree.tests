@@ -73,7 +73,7 @@ test "a tree of any size gives up tied streams in order" {
 
 test "four thousand streams need twelve levels" {
   tree = LoserTree.new(List.filled_by(4000, stream => key_for(0, stream)))
-  expect tree.losers.size == 1 << 12 and tree.levels() == 12
+  expect tree.losers.size == 1 << 12 and levels_for(4000) == 12
 }
 
 test "a tree carries on with another type of key" {

@@ -57,7 +57,7 @@ pub ListSource is Source {
 
 // An iterator over the timeline. It's unique, since a copy would give the same sightings again.
 //
-// It uses `short_tree` for as long as the times fit in its keys. `long_tree` is kept ready to take
+// It uses `short_tree` for as long as the times fit in its keys. `long_tree` has room to take
 // over, so that nothing has to be allocated partway through.
 pub unique type Merger<S: Source + Owned> {
   buffers: Buffers<S>,
@@ -67,8 +67,9 @@ pub unique type Merger<S: Source + Owned> {
   long_tree: LoserTree<SortKey>,
 }
 
-// A tree can't be built until every camera's first key is known.
-type Phase = starting(List<SortKey>) | short_keys | long_keys | stopped(RanBackwards)
+// Keys can't be packed until the earliest time is known. So while the first batches are being read,
+// each camera's key is only its first slot, or `exhausted`.
+type Phase = starting(List<ShortKey>) | short_keys | long_keys | stopped(RanBackwards)
 
 // Takes one source for each camera, in camera order. Nothing is read until an entry is asked for.
 pub fn Merger.new(take sources: List<S>, batch_size: BatchSize = default_batch_size) -> Merger<S> {
@@ -110,7 +111,7 @@ pub Merger<S: Source + Owned> is Iterator {
   }
 }
 
-// Reads each camera's first batch, builds the trees, and returns the first winner's slot. A merge
+// Reads each camera's first batch, builds a tree, and returns the first winner's slot. A merge
 // that has stopped fails here, which keeps that test out of the caller's loop.
 fn Merger.start(edit self) -> Size? {
   hint.no_inline()
@@ -119,25 +120,44 @@ fn Merger.start(edit self) -> Size? {
   :starting(keys) = edit @phase else panic("the merge has started already")
   keys.reserve(@buffers.stream_count() - keys.size)
   while keys.size < @buffers.stream_count() {
-    slot = @buffers.refill(keys.size)
-    keys.push(slot.map(at => sort_key.pack(@buffers.slots[at].time, at)) else exhausted)
+    keys.push(@buffers.refill(keys.size).map(slot => u64(slot)) else short_key.exhausted)
   }
 
-  @long_tree = LoserTree.new(keys)
-  earliest = sort_key.time_of(@long_tree.winner)
-  has_sightings = @long_tree.winner != exhausted
-  if has_sightings {
-    @format = KeyFormat.new(earliest, @long_tree.levels() + @buffers.offset_bits)
+  first_slots = replace(edit keys, [])
+  @build_tree(first_slots)
+}
+
+fn Merger.build_tree(edit self, take first_slots: List<ShortKey>) -> Size? {
+  var earliest = Int.max_value(), latest = Int.min_value()
+  for slot in first_slots {
+    if slot == short_key.exhausted { continue }
+    time = @buffers.slots[Int(slot)].time
+    (earliest, latest) = (min(earliest, time), max(latest, time))
   }
 
-  if has_sightings and keys.all(key => @format.shorten(key) is not none) {
-    @phase = :short_keys
-    @short_tree.convert_from(@long_tree, key => @format.shorten(key) else panic("it was checked"))
-  } else {
-    @phase = :long_keys
+  @phase = :long_keys
+  if earliest > latest { return none }  // No camera saw anything.
+
+  @format = KeyFormat.new(earliest, loser_tree.levels_for(first_slots.size) + @buffers.offset_bits)
+  if @format.pack(latest, 0) is none {
+    @long_tree = LoserTree.new(first_slots.map(slot => @first_key(slot)))
+    return long_slot(@long_tree.winner)
   }
 
-  long_slot(@long_tree.winner)
+  var keys = take first_slots
+  for edit key in keys {
+    key = @format.shorten(@first_key(key)) else panic("the latest one fits")
+  }
+
+  @short_tree = LoserTree.new(keys)
+  @long_tree.reserve_for(@short_tree)
+  @phase = :short_keys
+  @format.slot_of(@short_tree.winner)
+}
+
+fn Merger.first_key(self, slot: ShortKey) -> SortKey {
+  if slot == short_key.exhausted { return exhausted }
+  sort_key.pack(@buffers.slots[Int(slot)].time, Int(slot))
 }
 
 // Replaces the winner, which is from `camera`, and returns the new winner's slot.
