@@ -85,6 +85,19 @@ test "it matches a stable sort, for about four thousand cameras" {
   expect merger_of(streams, 3).list() == stable_sort(streams)
 }
 
+test "it matches a stable sort, when four thousand cameras outgrow short keys" {
+  // The first gap is too long for the first keys, and the second only for later ones.
+  (first_gap, later_gap) = each((1 << 52, 1), (1, 1 << 52))
+  var rng = random.new(first_gap)
+  times = List.filled_by(4000, _ => {
+    start = rng.below(50) * first_gap
+    List.filled_by(rng.below(8), at => start + at * later_gap)
+  })
+
+  streams = streams_at(times)
+  expect merger_of(streams, 3).list() == stable_sort(streams)
+}
+
 test "a camera that runs backwards is reported, within a batch or between two" {
   var merger = merger_of(streams_at([[1, 9], [2, 5, 4, 8]]), each(1, 2, 3, 4))
   for time in [1, 2, 5] { expect merger.next()?.sighting.time == time }
