@@ -28,6 +28,8 @@ pub fn KeyFormat.new(earliest: Int, slot_bits: SlotBits) -> KeyFormat {
 // Returns none if the time is out of range.
 pub inline fn KeyFormat.pack(self, time: Int, slot: Size) -> ShortKey? {
   require slot <= @slot_mask
+  claim (result is not none) == (@earliest <= time <= @earliest + @span)
+  claim if result is some(key) { key < exhausted and @lengthen(key) == sort_key.pack(time, slot) }
 
   // A time before the earliest wraps around to more than the span, so one test covers both ends.
   ticks = u64.wrap(time -% @earliest)
@@ -44,4 +46,12 @@ pub fn KeyFormat.shorten(self, key: SortKey) -> ShortKey? {
 pub fn KeyFormat.lengthen(self, key: ShortKey) -> SortKey {
   if key == exhausted { return sort_key.exhausted }
   sort_key.pack(@earliest + Int(key >> @slot_bits), @slot_of(key))
+}
+
+pub proof fn short_keys_order_as_long_ones_do(format: KeyFormat, a: SortKey, b: SortKey) {
+  require 0 <= sort_key.slot_of(a) <= format.slot_mask or a == sort_key.exhausted
+  require 0 <= sort_key.slot_of(b) <= format.slot_mask or b == sort_key.exhausted
+  claim if format.shorten(a) is some(short_a) and format.shorten(b) is some(short_b) {
+    (short_a < short_b) == (a < b)
+  }
 }
