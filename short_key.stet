@@ -29,7 +29,9 @@ pub fn KeyFormat.new(earliest: Int, slot_bits: SlotBits) -> KeyFormat {
 pub inline fn KeyFormat.pack(self, time: Int, slot: Size) -> ShortKey? {
   require slot <= @slot_mask
   claim (result is not none) == (@earliest <= time <= @earliest + @span)
-  claim if result is some(key) { key < exhausted and @lengthen(key) == sort_key.pack(time, slot) }
+  claim if result is some(key) {
+    key < exhausted and @lengthen(key) == sort_key.pack(time, slot)
+  }
 
   // A time before the earliest wraps around to more than the span, so one test covers both ends.
   ticks = u64.wrap(time -% @earliest)

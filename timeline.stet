@@ -2,7 +2,6 @@
 
 pub module
 
-import hint
 import ./buffers { Buffers }
 import ./loser_tree { LoserTree }
 import ./short_key { KeyFormat, ShortKey }
@@ -114,8 +113,6 @@ pub Merger<S: Source + Owned> is Iterator {
 // Reads each camera's first batch, builds a tree, and returns the first winner's slot. A merge
 // that has stopped fails here, which keeps that test out of the caller's loop.
 fn Merger.start(edit self) -> Size? {
-  hint.no_inline()
-
   if @phase is :stopped(problem) { fail problem }
   :starting(keys) = edit @phase else panic("the merge has started already")
   keys.reserve(@buffers.stream_count() - keys.size)
@@ -174,8 +171,6 @@ inline fn Merger.advance_short(edit self, camera: Size) -> Size? {
 
 // Moves to long keys if the camera's next time doesn't fit in a short one.
 fn Merger.resume_and_advance_short(edit self, camera: Size) -> Size? {
-  hint.no_inline()
-
   if @short_tree.winner == short_key.exhausted { return none }
   key = @read_key_after(@format.lengthen(@short_tree.winner))
   if @format.shorten(key) is some(short) {
@@ -199,8 +194,6 @@ inline fn Merger.advance_long(edit self, camera: Size) -> Size? {
 }
 
 fn Merger.resume_long(edit self, camera: Size) {
-  hint.no_inline()
-
   key = @read_key_after(@long_tree.winner)
   @long_tree.resume(camera, key)
 }
