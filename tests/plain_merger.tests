@@ -138,3 +138,26 @@ test "a leap to the edge of what short keys hold" {
   others = List.filled(each(0, 15, 31), [start + 1, start + 1, edge].list())
   expect_same_answers(others + [times], batch_size)
 }
+
+// When the times get too far apart for short keys.
+type Leap = nowhere | at_the_start | partway
+
+// Thousands of cameras take the unrolled climb, which 4,096 fill and 4,097 go beyond. A leap or a
+// step back anywhere among so many would come almost at once, so just one camera has them.
+test "thousands of cameras, with failed reads, a leap and a step back" {
+  (cameras, leap, steps_back) = each(
+    (2049, Leap.nowhere, true),
+    (2049, Leap.at_the_start, true),
+    (2049, Leap.partway, false),
+    (4096, Leap.partway, true),
+    (4097, Leap.nowhere, false),
+  )
+
+  var rng = random.new(cameras + Int(leap))
+  var times =
+    List.filled_by(cameras, _ => List.filled_by(rng.below(6), _ => rng.below(99)).sorted())
+  if leap is :at_the_start { times[0] = [Int.min_value()] }
+  if leap is :partway { times[cameras - 1] = [1, 50, Int.max_value()] }
+  if steps_back { times[cameras - 2] = [2, 90, 89, 95] }
+  expect_same_answers(times, 2)
+}
