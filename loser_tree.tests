@@ -88,3 +88,47 @@ test "a tree carries on with another type of key" {
 
   expect long.winner == exhausted
 }
+
+// A key that tells the referee of each match that it plays.
+port Referee {
+  watch_match()
+}
+
+data WatchedKey { value: SortKey }
+WatchedKey is Ordered
+
+WatchedKey is TreeKey {
+  exhausted = WatchedKey { value: sort_key.exhausted }
+
+  fn play(self, other: WatchedKey) -> (WatchedKey, WatchedKey) {
+    Referee.watch_match()
+    (min(self, other), max(self, other))
+  }
+}
+
+// Each stream has two keys. The second can be played ahead, or else has to wait for `resume`.
+test "each key costs one match for each level" {
+  (streams, levels) = each((1, 4), (16, 4), (17, 5), (2048, 11), (2049, 12), (4000, 12), (4097, 13))
+  plays_ahead = each(false, true)
+  var tree =
+    LoserTree.new(List.filled_by(streams, stream => WatchedKey { value: key_for(0, stream) }))
+  matches_to_build = Referee.watch_match.calls.size
+  for time in 0..2 {
+    for stream in 0..streams {
+      expect tree.winner.value == key_for(time, stream)
+      if tree.is_stalled(stream) { tree.resume(stream, watched_key_after(tree.winner)) }
+      tree.advance(stream, key => {
+        if not plays_ahead or key == WatchedKey.exhausted { return none }
+        (Size(sort_key.slot_of(key.value)), watched_key_after(key))
+      })
+    }
+  }
+
+  expect tree.winner == WatchedKey.exhausted
+  expect Referee.watch_match.calls.size - matches_to_build == 2 * streams * levels
+}
+
+fn watched_key_after(key: WatchedKey) -> WatchedKey {
+  if sort_key.time_of(key.value) > 0 { return WatchedKey.exhausted }
+  WatchedKey { value: key_for(1, sort_key.slot_of(key.value)) }
+}
