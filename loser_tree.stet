@@ -123,14 +123,11 @@ pub fn LoserTree.is_stalled(self, stream: Size) -> Bool {
 }
 
 // Gives a stalled group its stream's next key, or `exhausted`.
-pub fn LoserTree.resume(edit self, stream: Size, key: K) {
-  group_winner = @climb_group(stream, key)
-  @queued[stream >> @group_levels] = group_winner
-}
+pub fn LoserTree.resume(edit self, stream: Size, key: K) { @play_ahead(stream, stream, key) }
 
-// Replaces the winner with the next smallest key. `peek` is given a key, and returns its stream and
-// that stream's next key. If it returns none, the group stalls.
-pub inline fn LoserTree.advance(edit self, stream: Size, peek: fn(K) -> (Size, K)?) {
+// Replaces the winner with the next smallest key. That stalls the old winner's group, and this
+// returns the key that went up from it. Until `play_ahead` replaces that, the group waits.
+pub inline fn LoserTree.advance(edit self, stream: Size) -> K {
   group = stream >> @group_levels
   rising = @queued[group]
   var winner = rising
@@ -140,9 +137,14 @@ pub inline fn LoserTree.advance(edit self, stream: Size, peek: fn(K) -> (Size, K
   }
 
   @winner = winner
-  if peek(rising) is some((rising_stream, key)) {
-    @queued[group] = @climb_group(rising_stream, key)
-  }
+  rising
+}
+
+// Follows `advance(stream)` with the next key of `rising_stream`, whose key has just gone up. The
+// two streams share a group, but the processor knows `stream` sooner.
+pub inline fn LoserTree.play_ahead(edit self, stream: Size, rising_stream: Size, key: K) {
+  group = stream >> @group_levels
+  @queued[group] = @climb_group(rising_stream, key)
 }
 
 // Plays a stream's new key up to the root of its group, and returns the group's winner.

@@ -14,7 +14,7 @@ test "the winner is what a search of every stream finds" (first: List<Int?>, lat
     keys[stream] = key_for(time, stream)
     expect tree.is_stalled(stream)
     tree.resume(stream, keys[stream])
-    tree.advance(stream, _ => none)
+    _ = tree.advance(stream)
     expect tree.winner == keys.min()
   }
 
@@ -45,10 +45,10 @@ test "playing ahead gives every key in order" (starts: [u8; 40], steps: List<(u8
       tree.resume(stream, after(streams, expected)?.0 else exhausted)
     }
 
-    tree.advance(stream, key => {
-      (next, can_be_peeked) = try after(streams, key)
-      if can_be_peeked { (Size(sort_key.slot_of(key)), next) } else { none }
-    })
+    rising = tree.advance(stream)
+    if after(streams, rising) is some((next, can_be_peeked)) and can_be_peeked {
+      tree.play_ahead(stream, sort_key.slot_of(rising), next)
+    }
   }
 
   expect tree.winner == exhausted
@@ -65,7 +65,7 @@ test "a tree of any size gives up tied streams in order" {
   for stream in 0..streams {
     expect tree.winner == key_for(Int.max_value(), stream)
     tree.resume(stream, exhausted)
-    tree.advance(stream, _ => none)
+    _ = tree.advance(stream)
   }
 
   expect tree.winner == exhausted
@@ -83,7 +83,7 @@ test "a tree carries on with another type of key" {
   for stream in reverse 0..40 {
     expect long.winner == 39 - stream
     long.resume(stream, exhausted)
-    long.advance(stream, _ => none)
+    _ = long.advance(stream)
   }
 
   expect long.winner == exhausted
@@ -117,10 +117,10 @@ test "each key costs one match for each level" {
     for stream in 0..streams {
       expect tree.winner.value == key_for(time, stream)
       if tree.is_stalled(stream) { tree.resume(stream, watched_key_after(tree.winner)) }
-      tree.advance(stream, key => {
-        if not plays_ahead or key == WatchedKey.exhausted { return none }
-        (Size(sort_key.slot_of(key.value)), watched_key_after(key))
-      })
+      rising = tree.advance(stream)
+      if plays_ahead and rising != WatchedKey.exhausted {
+        tree.play_ahead(stream, sort_key.slot_of(rising.value), watched_key_after(rising))
+      }
     }
   }
 

@@ -159,12 +159,11 @@ fn Merger.first_key(self, slot: ShortKey) -> SortKey {
 
 // Replaces the winner, which is from `camera`, and returns the new winner's slot.
 inline fn Merger.advance_short(edit self, camera: Size) -> Size? {
-  @short_tree.advance(camera, key => {
-    // The sentinel's slot is all ones, so it looks like the end of a batch.
-    slot = @format.slot_of(key)
-    time = try @buffers.peek_time_after(slot)
-    (@buffers.stream_of(slot), try @format.pack(time, slot + 1))
-  })
+  // The sentinel's slot is all ones, so it looks like the end of a batch.
+  slot = @format.slot_of(@short_tree.advance(camera))
+  if @buffers.peek_time_after(slot) is some(time) and @format.pack(time, slot + 1) is some(key) {
+    @short_tree.play_ahead(camera, @buffers.stream_of(slot), key)
+  }
 
   if @short_tree.winner == short_key.exhausted { none } else { @format.slot_of(@short_tree.winner) }
 }
@@ -185,10 +184,10 @@ fn Merger.resume_and_advance_short(edit self, camera: Size) -> Size? {
 }
 
 inline fn Merger.advance_long(edit self, camera: Size) -> Size? {
-  @long_tree.advance(camera, key => {
-    slot = try long_slot(key)
-    (@buffers.stream_of(slot), sort_key.pack(try @buffers.peek_time_after(slot), slot + 1))
-  })
+  if long_slot(@long_tree.advance(camera)) is some(slot)
+      and @buffers.peek_time_after(slot) is some(time) {
+    @long_tree.play_ahead(camera, @buffers.stream_of(slot), sort_key.pack(time, slot + 1))
+  }
 
   long_slot(@long_tree.winner)
 }
