@@ -6,6 +6,9 @@
 // That key's own replacement then climbs only its group. There's still one comparison for each
 // level, but the processor can overlap the climbs of different groups.
 
+part proofs/loser_tree
+
+import ./bracket { are_played, climb, is_played, replayed, root_of, winning_leaf }
 import ./short_key
 import ./sort_key
 
@@ -56,35 +59,119 @@ pub type LoserTree<K: TreeKey> {
   queued: [K; group_count],
   group_levels: Levels,
   pub readonly winner: K,
+
+  // Only proofs see these: the winners at each node of the groups' brackets and of the one above
+  // them, and the stream whose key went up from each group last.
+  lower: ProofOnly<List<K>>,
+  upper: ProofOnly<List<K>>,
+  risers: ProofOnly<List<Int>>,
 } where losers.size >= group_count
+
+// The claims describe the tree by stream. A stream's `head` is its oldest key in the tree, and its
+// `tail` is its newest. They're the same key unless the stream has played ahead.
+pub spec fn LoserTree.head(self, stream: Int) -> K {
+  if 0 <= stream < @losers.size and @riser(stream) == stream {
+    @upper.get(group_count + (stream >> @group_levels)) else K.exhausted
+  } else {
+    @tail(stream)
+  }
+}
+
+pub spec fn LoserTree.tail(self, stream: Int) -> K {
+  if stream < 0 { K.exhausted } else { @lower.get(@losers.size + stream) else K.exhausted }
+}
+
+// The stream whose head is the winner.
+pub spec fn LoserTree.leader(self) -> Int { @risers.get(@leading_group()) else 0 }
+
+// The stream whose key went up last from the group that `stream` is in.
+pub spec fn LoserTree.riser(self, stream: Int) -> Int {
+  @risers.get(stream >> @group_levels) else 0
+}
 
 type Levels = Int where 0 <= it < 64
 
 // Sentinels fill a tree up to a power of two, so every path to the root is as long as the rest.
-pub fn levels_for(streams: Size) -> Int { u64(max(streams, group_count) - 1).bit_width() }
+pub fn levels_for(streams: Size) -> Int {
+  claim top_levels <= result <= 56 and streams <= 1 << result
+  claim result == top_levels or 1 << result < 2 * streams
+
+  u64(max(streams, group_count) - 1).bit_width()
+}
 
 // A tree of no streams, to be replaced or converted into.
 pub fn LoserTree.empty() -> LoserTree<K> {
+  claim result.is_valid() and result.winner == K.exhausted
+  claim every stream: Int {
+    result.head(stream) == K.exhausted and result.tail(stream) == K.exhausted
+  }
+
   queued = [K.exhausted; group_count]
-  LoserTree { losers: queued.list(), queued, group_levels: 0, winner: K.exhausted }
+  spec winners = range_list(0, 2 * group_count).map(_ => K.exhausted)
+  LoserTree {
+    losers: queued.list(),
+    queued,
+    group_levels: 0,
+    winner: K.exhausted,
+    lower: proof_only(winners),
+    upper: proof_only(winners),
+    risers: proof_only(range_list(0, group_count)),
+  }
 }
 
 // Plays the whole tournament. `keys[s]` is stream s's first key, or `exhausted` if it has none.
 // Every group starts out stalled.
 pub fn LoserTree.new(keys: [K]) -> LoserTree<K> {
-  tested claim result.winner == (keys.min() else K.exhausted)
+  claim result.winner == (keys.min() else K.exhausted)
+  claim result.is_valid()
+  claim every stream: Int { result.head(stream) == (keys.get(stream) else K.exhausted) }
+  claim every stream: Int { result.tail(stream) == (keys.get(stream) else K.exhausted) }
 
   group_levels = levels_for(keys.size) - top_levels
 
   // The nodes hold their winners at first, which saves a second list.
   var nodes = List.filled(group_count << group_levels, K.exhausted)
   var queued = [K.exhausted; group_count]
-  for node in reverse 1..nodes.size { nodes[node] = play_children(nodes, keys, node).0 }
-  for group in 0..group_count { queued[group] = winner_at(nodes, keys, group_count + group) }
-  winner = nodes[1]
-  for node in 1..nodes.size { nodes[node] = play_children(nodes, keys, node).1 }
+  spec size = nodes.size
+  spec winners = first_winners(keys, size)
+  for node in reverse 1..nodes.size {
+    invariant nodes.size == size and every done in node..size { nodes[done] == winners[done] }
 
-  LoserTree { losers: nodes, queued, group_levels, winner }
+    prove node == 0 or winners[node] == min(winners[2 * node], winners[2 * node + 1])
+    nodes[node] = play_children(nodes, keys, node).0
+  }
+
+  for group in 0..group_count {
+    invariant every done in 0..group { queued[done] == winners[group_count + done] }
+
+    queued[group] = winner_at(nodes, keys, group_count + group)
+  }
+
+  winner = nodes[1]
+  for node in 1..nodes.size {
+    invariant nodes.size == size and every left in node..size { nodes[left] == winners[left] }
+    invariant every done in 1..node { is_played(nodes, winners, done) }
+
+    spec before = nodes
+    nodes[node] = play_children(nodes, keys, node).1
+    prove every done in 1..node { is_played(nodes, winners, done) } by {
+      prove is_played(before, winners, done)
+    }
+  }
+
+  tree = LoserTree {
+    losers: nodes,
+    queued,
+    group_levels,
+    winner,
+    lower: proof_only(winners),
+    upper: proof_only(winners[..2 * group_count]),
+    risers: proof_only(range_list(0, group_count).map(group => winning_stream(winners, group))),
+  }
+
+  proof starts_valid(tree)
+  proof winner_is_least(tree)
+  tree
 }
 
 fn winner_at<K: TreeKey>(winners: [K], keys: [K], node: Size) -> K {
