@@ -92,7 +92,10 @@ pub spec fn replayed<K: Plain + Ordered>(winners: [K], first: Int, node: Int, ke
   require 0 < first <= node < winners.size, winners.size % 2 == 0
   decreases node
   claim result.size == winners.size and result[node] == key
-  claim every later in node + 1..winners.size { result[later] == winners[later] }
+  claim every other in node / 2 + 1..winners.size {
+    other == node or result[other] == winners[other]
+  }
+
   claim every other in first..min(2 * first, winners.size) {
     other == root_of(node, first) or result[other] == winners[other]
   }

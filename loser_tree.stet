@@ -9,8 +9,8 @@
 part proofs/loser_tree
 
 import ./bracket { are_played, climb, is_played, replayed, root_of, winning_leaf }
-import ./short_key
-import ./sort_key
+import ./short_key { KeyFormat, ShortKey }
+import ./sort_key { SortKey }
 
 pub trait TreeKey: Plain + Ordered {
   // The key of a stream that has run out, which loses to every other.
@@ -18,6 +18,7 @@ pub trait TreeKey: Plain + Ordered {
 
   // Returns a match's winner and its loser, with one comparison and no branch.
   play(self, other: Self) -> (Self, Self)
+    claim result == (min(self, other), max(self, other))
 }
 
 pub i128 is TreeKey {
@@ -25,8 +26,6 @@ pub i128 is TreeKey {
 
   // `(min(a, b), max(a, b))` compares twice, and makes the tree take nearly twice as long.
   fn play(self, other: i128) -> (i128, i128) {
-    claim result == (min(self, other), max(self, other))
-
     if self < other { (self, other) } else { (other, self) }
   }
 }
@@ -37,8 +36,6 @@ pub u64 is TreeKey {
   // At this width an `if` compiles to two comparisons, so the loser is found by canceling the
   // winner.
   fn play(self, other: u64) -> (u64, u64) {
-    claim result == (min(self, other), max(self, other))
-
     winner = min(self, other)
     (winner, self ^ other ^ winner)
   }
@@ -87,6 +84,15 @@ pub spec fn LoserTree.leader(self) -> Int { @risers.get(@leading_group()) else 0
 // The stream whose key went up last from the group that `stream` is in.
 pub spec fn LoserTree.riser(self, stream: Int) -> Int {
   @risers.get(stream >> @group_levels) else 0
+}
+
+// The tree is as it was `before`, except that one stream's tail is now `key`.
+pub spec fn LoserTree.has_new_tail(self, before: LoserTree<K>, stream: Int, key: K) -> Bool {
+  @tail(stream) == key
+    and (every other: Int { other == stream or @tail(other) == before.tail(other) })
+    and (every other: Int { @head(other) == before.head(other) })
+    and @winner == before.winner
+    and @leader() == before.leader()
 }
 
 type Levels = Int where 0 <= it < 64
@@ -187,68 +193,142 @@ pub fn LoserTree.reserve_for<K: TreeKey, Other: TreeKey>(edit self, other: Loser
   @losers.reserve(other.losers.size - @losers.size)
 }
 
-// Becomes a copy of a tree with another type of key, whose order `convert` has to keep. This
-// allocates nothing after `reserve_for`.
-pub fn LoserTree.convert_from<K: TreeKey, Other: TreeKey>(
-  edit self,
-  other: LoserTree<Other>,
-  convert: fn(Other) -> K,
-) {
-  require @losers.size <= other.losers.size
+// Makes `long` a copy of `short` that has long keys. This allocates nothing after `reserve_for`.
+pub fn convert(edit long: LoserTree<SortKey>, short: LoserTree<ShortKey>, format: KeyFormat) {
+  require long.losers.size <= short.losers.size
+  proved require short.is_valid()
+  claim long.is_valid() and long.winner == format.lengthen(short.winner)
+  claim every stream: Int { long.head(stream) == format.lengthen(short.head(stream)) }
+  claim every stream: Int { long.tail(stream) == format.lengthen(short.tail(stream)) }
 
-  @losers.grow_to(other.losers.size, @winner)
-  for node, key in other.losers { @losers[node] = convert(key) }
-  for group, key in other.queued { @queued[group] = convert(key) }
-  @group_levels = other.group_levels
-  @winner = convert(other.winner)
+  long.losers.grow_to(short.losers.size, long.winner)
+  for node, key in short.losers {
+    invariant long.losers.size == short.losers.size
+    invariant every done in 0..node { long.losers[done] == format.lengthen(short.losers[done]) }
+
+    long.losers[node] = format.lengthen(key)
+  }
+
+  for group, key in short.queued {
+    invariant every done in 0..group { long.queued[done] == format.lengthen(short.queued[done]) }
+
+    long.queued[group] = format.lengthen(key)
+  }
+
+  long.group_levels = short.group_levels
+  long.winner = format.lengthen(short.winner)
+  long.lower = proof_only(short.lower.map(key => format.lengthen(key)))
+  long.upper = proof_only(short.upper.map(key => format.lengthen(key)))
+  long.risers = short.risers
+  proof converting_keeps_it_valid(long, short, format)
 }
 
 // Here and below, `stream` is the winner's stream. If its group is stalled, the tree needs that
 // stream's next key before it can go on.
 pub fn LoserTree.is_stalled(self, stream: Size) -> Bool {
+  proved require @is_valid(), stream == @leader() or @winner == K.exhausted
+  claim if result {
+    any stalled: Int { @tail(stalled) == @winner }
+  }
+
+  claim if not result { @tail(stream) != @winner and @winner != K.exhausted }
+
+  proof {
+    leader_has_the_winner(self)
+    winner_is_least(self)
+    if stream < @losers.size {
+      queued_is_least(self, stream)
+      group = stream >> @group_levels
+      queued_is_a_tail(@losers, @lower, @group_levels, group)
+      bracket.root_is_least(@losers, @upper, 1, group_count, group_count + group)
+      prove @tail(winning_stream(@lower, group)) == @queued[group]
+    }
+  }
+
   @queued[stream >> @group_levels] == @winner
 }
 
 // Gives a stalled group its stream's next key, or `exhausted`.
-pub fn LoserTree.resume(edit self, stream: Size, key: K) { @play_ahead(stream, stream, key) }
+pub fn LoserTree.resume(edit self, stream: Size, key: K) {
+  proved require @is_valid(), @winner != K.exhausted
+  proved require stream == @leader() and @tail(stream) == @winner
+  claim @can_advance() and @has_new_tail(old self, stream, key)
+
+  proof leader_has_the_winner(self)
+  @play_ahead(stream, stream, key)
+}
 
 // Replaces the winner with the next smallest key. That stalls the old winner's group, and this
 // returns the key that went up from it. Until `play_ahead` replaces that, the group waits.
 pub inline fn LoserTree.advance(edit self, stream: Size) -> K {
+  proved require @can_advance(), @winner != K.exhausted, stream == @leader()
+  claim @is_valid()
+  claim @head(stream) == (old self).tail(stream)
+  claim every other: Int { other == stream or @head(other) == (old self).head(other) }
+  claim every other: Int { @tail(other) == (old self).tail(other) }
+  claim @head(@riser(stream)) == result and @tail(@riser(stream)) == result
+
+  spec before = self
+  proof leader_has_the_winner(self)
   group = stream >> @group_levels
   rising = @queued[group]
   var winner = rising
-  for level in 1..=top_levels {
+  spec climbed = climb(@losers, 1, (group_count + group) / 2, rising)
+  for level in 1..top_levels + 1 {
+    invariant @losers.size == before.losers.size
+    invariant climb(@losers, 1, (group_count + group) >> level, winner) == climbed
+
     node = (group_count + group) >> level
     (winner, @losers[node]) = @losers[node].play(winner)
   }
 
   @winner = winner
+  @upper = proof_only(replayed(@upper, 1, group_count + group, rising))
+  @risers = proof_only(@risers.with_item_at(group, winning_stream(@lower, group)))
+  proof advance_keeps_it_valid(before, self)
   rising
 }
 
 // Follows `advance(stream)` with the next key of `rising_stream`, whose key has just gone up. The
 // two streams share a group, but the processor knows `stream` sooner.
 pub inline fn LoserTree.play_ahead(edit self, stream: Size, rising_stream: Size, key: K) {
+  proved require @is_valid(), rising_stream == @riser(stream)
+  proved require @tail(rising_stream) == @head(rising_stream)
+  claim @has_new_tail(old self, rising_stream, key)
+  claim if key >= @head(rising_stream) { @is_valid() }
+  claim if rising_stream == @leader() { @can_advance() }
+
+  spec before = self
   group = stream >> @group_levels
   @queued[group] = @climb_group(rising_stream, key)
+  @lower = proof_only(replayed(@lower, group_count, @losers.size + rising_stream, key))
+  proof playing_ahead_keeps_it_valid(before, self, group, key)
 }
 
 // Plays a stream's new key up to the root of its group, and returns the group's winner.
 inline fn LoserTree.climb_group(edit self, stream: Size, key: K) -> K {
   require stream < @losers.size
+  proved require @losers.size == group_count << @group_levels
+  spec climbed = climb(old @losers, group_count, (old @losers.size + stream) / 2, key)
+  claim @losers == climbed.0 and result == climbed.1
 
   var winner = key, node = (@losers.size + stream) >> 1
 
   // Unrolling the levels that thousands of streams need saves a branch on each.
   if @group_levels >= unrolled_levels {
-    for _ in 0..unrolled_levels {
+    for level in 0..unrolled_levels {
+      invariant @losers.size == old @losers.size
+      invariant group_count << unrolled_levels <= (2 * node) << level and node < @losers.size
+      invariant climb(@losers, group_count, node, winner) == climbed
+
       (winner, @losers[node]) = @losers[node].play(winner)
       node >>= 1
     }
   }
 
   while node >= group_count {
+    invariant node < @losers.size and climb(@losers, group_count, node, winner) == climbed
+
     (winner, @losers[node]) = @losers[node].play(winner)
     node >>= 1
   }

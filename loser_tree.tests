@@ -1,4 +1,4 @@
-import ./sort_key { SortKey, exhausted }
+import ./sort_key { exhausted }
 
 fn key_for(time: Int?, stream: Size) -> SortKey {
   if time is some(known) { sort_key.pack(known, stream) } else { exhausted }
@@ -79,7 +79,7 @@ test "four thousand streams need twelve levels" {
 test "a tree carries on with another type of key" {
   short = LoserTree.new(List.filled_by(40, stream => u64(39 - stream)))
   var long = LoserTree<SortKey>.empty()
-  long.convert_from(short, key => if key == short_key.exhausted { exhausted } else { i128(key) })
+  convert(edit long, short, KeyFormat.new(0, 6))
   for stream in reverse 0..40 {
     expect long.winner == 39 - stream
     long.resume(stream, exhausted)

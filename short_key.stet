@@ -25,12 +25,17 @@ pub fn KeyFormat.new(earliest: Int, slot_bits: SlotBits) -> KeyFormat {
   KeyFormat { earliest, span: u64(span), slot_bits, slot_mask: (1 << slot_bits) - 1 }
 }
 
+// True of `exhausted`, and of whatever `pack` returns.
+pub spec fn KeyFormat.is_key(self, key: ShortKey) -> Bool {
+  key == exhausted or key >> @slot_bits <= @span
+}
+
 // Returns none if the time is out of range.
 pub inline fn KeyFormat.pack(self, time: Int, slot: Size) -> ShortKey? {
   require slot <= @slot_mask
   claim (result is not none) == (@earliest <= time <= @earliest + @span)
   claim if result is some(key) {
-    key < exhausted and @lengthen(key) == sort_key.pack(time, slot)
+    key < exhausted and @is_key(key) and @lengthen(key) == sort_key.pack(time, slot)
   }
 
   // A time before the earliest wraps around to more than the span, so one test covers both ends.
@@ -41,13 +46,42 @@ pub inline fn KeyFormat.pack(self, time: Int, slot: Size) -> ShortKey? {
 pub fn KeyFormat.slot_of(self, key: ShortKey) -> Size { Int(key & u64(@slot_mask)) }
 
 pub fn KeyFormat.shorten(self, key: SortKey) -> ShortKey? {
+  claim if result is some(short) { @is_key(short) and @lengthen(short) == key }
+
   if key == sort_key.exhausted { return exhausted }
   @pack(sort_key.time_of(key), sort_key.slot_of(key))
 }
 
+// The only key past the span is `exhausted`. Testing for all such numbers keeps any two in order.
 pub fn KeyFormat.lengthen(self, key: ShortKey) -> SortKey {
-  if key == exhausted { return sort_key.exhausted }
-  sort_key.pack(@earliest + Int(key >> @slot_bits), @slot_of(key))
+  claim never panics
+  claim if @is_key(key) { (result == sort_key.exhausted) == (key == exhausted) }
+  claim result == sort_key.exhausted or sort_key.slot_of(result) == @slot_of(key)
+
+  ticks = key >> @slot_bits
+  if ticks > @span { return sort_key.exhausted }
+  sort_key.pack(@earliest + Int(ticks), @slot_of(key))
+}
+
+pub proof fn lengthening_keeps_order(format: KeyFormat, a: ShortKey, b: ShortKey) {
+  claim if a <= b { format.lengthen(a) <= format.lengthen(b) }
+  claim if b <= a { format.lengthen(b) <= format.lengthen(a) }
+  claim if format.is_key(a) and format.is_key(b) {
+    (format.lengthen(a) == format.lengthen(b)) == (a == b)
+  }
+
+  ticks_come_first(format, a, b)
+  ticks_come_first(format, b, a)
+}
+
+proof fn ticks_come_first(format: KeyFormat, a: ShortKey, b: ShortKey) {
+  spec ticks_a = a >> format.slot_bits
+  spec ticks_b = b >> format.slot_bits
+  claim (a < b)
+    == (ticks_a < ticks_b or (ticks_a == ticks_b and format.slot_of(a) < format.slot_of(b)))
+
+  prove a == (ticks_a << format.slot_bits) + format.slot_of(a)
+  prove b == (ticks_b << format.slot_bits) + format.slot_of(b)
 }
 
 pub proof fn short_keys_order_as_long_ones_do(format: KeyFormat, a: SortKey, b: SortKey) {

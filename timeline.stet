@@ -177,7 +177,7 @@ fn Merger.resume_and_advance_short(edit self, camera: Size) -> Size? {
     return @advance_short(camera)
   }
 
-  @long_tree.convert_from(@short_tree, short => @format.lengthen(short))
+  loser_tree.convert(edit @long_tree, @short_tree, @format)
   @phase = :long_keys
   @long_tree.resume(camera, key)
   @advance_long(camera)

@@ -150,3 +150,110 @@ proof fn starts_valid<K: TreeKey>(tree: LoserTree<K>) {
     queued_is_a_tail(tree.losers, tree.lower, tree.group_levels, group)
   }
 }
+
+proof fn advance_keeps_it_valid<K: TreeKey>(before: LoserTree<K>, after: LoserTree<K>) {
+  require before.can_advance(), 0 <= before.leading_group() < group_count
+
+  spec group = before.leading_group()
+  spec rising = before.queued[group]
+  spec climbed = climb(before.losers, 1, (group_count + group) / 2, rising)
+  spec riser = winning_stream(before.lower, group)
+
+  require after.losers == climbed.0, after.winner == climbed.1
+  require after.upper == replayed(before.upper, 1, group_count + group, rising)
+  require after.risers == before.risers.with_item_at(group, riser)
+  require after.lower == before.lower,
+    after.queued == before.queued,
+    after.group_levels == before.group_levels
+
+  claim after.is_valid()
+  claim after.head(before.leader()) == before.tail(before.leader())
+  claim every other: Int {
+    other == before.leader() or after.head(other) == before.head(other)
+  }
+
+  claim after.head(riser) == rising and after.tail(riser) == rising
+
+  leader_has_the_winner(before)
+  queued_is_a_tail(before.losers, before.lower, before.group_levels, group)
+  bracket.climb_replays(before.losers, before.upper, 1, group_count, group_count + group, rising)
+  prove every node in group_count..after.losers.size {
+    is_played(after.losers, after.lower, node)
+  } by {
+    prove is_played(before.losers, before.lower, node)
+  }
+
+  prove after.is_played()
+}
+
+proof fn playing_ahead_keeps_it_valid<K: TreeKey>(
+  before: LoserTree<K>,
+  after: LoserTree<K>,
+  group: Int,
+  key: K,
+) {
+  require before.is_valid(), 0 <= group < group_count
+
+  spec stream = before.risers[group]
+  spec size = before.losers.size
+  spec climbed = climb(before.losers, group_count, (size + stream) / 2, key)
+
+  require before.tail(stream) == before.head(stream)
+  require after.losers == climbed.0, after.queued == before.queued.with_item_at(group, climbed.1)
+  require after.lower == replayed(before.lower, group_count, size + stream, key)
+  require after.upper == before.upper, after.risers == before.risers, after.winner == before.winner
+  require after.group_levels == before.group_levels
+
+  claim after.has_new_tail(before, stream, key)
+  claim if key >= after.head(stream) { after.is_valid() }
+  claim if stream == after.leader() { after.can_advance() }
+
+  leader_has_the_winner(before)
+  group_of_leaf(size, before.group_levels, stream)
+  queued_is_least(before, stream)
+  bracket.climb_replays(before.losers, before.lower, group_count, size, size + stream, key)
+  prove every node in 1..group_count { is_played(after.losers, after.upper, node) } by {
+    prove is_played(before.losers, before.upper, node)
+  }
+
+  prove after.is_played()
+  prove every other: Int { other == stream or after.tail(other) == before.tail(other) }
+  queued_is_a_tail(after.losers, after.lower, after.group_levels, group)
+  queued_is_least(before, winning_stream(after.lower, group))
+}
+
+spec fn is_lengthened(long: [SortKey], short: [ShortKey], format: KeyFormat) -> Bool {
+  long.size == short.size and every at in 0..short.size { long[at] == format.lengthen(short[at]) }
+}
+
+proof fn converting_keeps_it_valid(
+  long: LoserTree<SortKey>,
+  short: LoserTree<ShortKey>,
+  format: KeyFormat,
+) {
+  require short.is_valid(), long.group_levels == short.group_levels, long.risers == short.risers
+  require is_lengthened(long.losers, short.losers, format),
+    is_lengthened(long.queued, short.queued, format)
+  require is_lengthened(long.lower, short.lower, format),
+    is_lengthened(long.upper, short.upper, format)
+  require long.winner == format.lengthen(short.winner)
+  claim long.is_valid()
+  claim every stream: Int { long.head(stream) == format.lengthen(short.head(stream)) }
+  claim every stream: Int { long.tail(stream) == format.lengthen(short.tail(stream)) }
+
+  prove every node in group_count..long.losers.size {
+    is_played(long.losers, long.lower, node)
+  } by {
+    prove is_played(short.losers, short.lower, node)
+    short_key.lengthening_keeps_order(format, short.lower[2 * node], short.lower[2 * node + 1])
+  }
+
+  prove every node in 1..group_count { is_played(long.losers, long.upper, node) } by {
+    prove is_played(short.losers, short.upper, node)
+    short_key.lengthening_keeps_order(format, short.upper[2 * node], short.upper[2 * node + 1])
+  }
+
+  prove every group in 0..group_count { long.upper[group_count + group] <= long.queued[group] } by {
+    short_key.lengthening_keeps_order(format, short.upper[group_count + group], short.queued[group])
+  }
+}
