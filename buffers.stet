@@ -1,6 +1,9 @@
 // Reads each stream through a small buffer, which is refilled with a batch once it's empty.
 
-import ./timeline { BatchSize, Sighting, Source }
+part proofs/buffers
+
+import ./history { History }
+import ./timeline { BatchSize, Entry, Sighting, Source }
 
 // All the buffers are in `slots`, end to end. It's allocated once, and never grows.
 //
@@ -13,6 +16,31 @@ pub type Buffers<S: Source + Owned> {
   batch_size: BatchSize,
   pub readonly offset_bits: OffsetBits,
   last_offset: Int,
+  histories: ProofOnly<List<History>>,
+}
+  claim @last_offset == (1 << @offset_bits) - 1 and @batch_size <= 1 << @offset_bits
+  claim @slots.size == @sources.size << @offset_bits and @histories.size == @sources.size
+  claim every stream in 0..@histories.size { has_place(@histories[stream], stream, @offset_bits) }
+
+  // Whatever a source has delivered is in its own buffer until it's handed out.
+  claim every stream in 0..@histories.size { is_buffered(@histories[stream], @slots) }
+
+// A stream that doesn't exist counts as an empty one that has ended.
+pub spec fn Buffers.history(self, stream: Int) -> History {
+  @histories.get(stream) else History { has_ended: true }
+}
+
+// The buffers are as they were `before`, except for one stream's history.
+pub spec fn Buffers.differs_only_in(self, stream: Int, before: Buffers<S>) -> Bool {
+  @stream_count() == before.stream_count()
+    and @offset_bits == before.offset_bits
+    and every other: Int { other == stream or @history(other) == before.history(other) }
+}
+
+// True if `slot` has a sighting that was read and hasn't been handed out.
+pub spec fn Buffers.is_waiting(self, slot: Size) -> Bool {
+  history = @history(@stream_of(slot))
+  history.slot_at(history.taken) <= slot < history.end
 }
 
 pub type OffsetBits = Int where 0 <= it < 64
@@ -20,11 +48,19 @@ pub type OffsetBits = Int where 0 <= it < 64
 const slots_per_cache_line = 4
 
 pub fn Buffers.new(take sources: List<S>, batch_size: BatchSize) -> Buffers<S> {
+  claim result.stream_count() == sources.size
+  claim every stream in 0..sources.size {
+    history = result.history(stream)
+    history.read.is_empty() and history.taken == 0 and not history.has_ended
+  }
+
   offset_bits = u64(batch_size - 1).bit_width()
   last_offset = Int((u64(1) << offset_bits) - 1)
   blank = Sighting { time: 0, photo: 0, species: 0, animals: 0 }
   slots = List.filled(sources.size << offset_bits, blank)
-  Buffers { sources, slots, batch_size, offset_bits, last_offset }
+  spec histories = range_list(0, sources.size)
+    .map(stream => History { start: stream << offset_bits, end: (stream + 1) << offset_bits })
+  Buffers { sources, slots, batch_size, offset_bits, last_offset, histories: proof_only(histories) }
 }
 
 pub fn Buffers.stream_count(self) -> Size { @sources.size }
@@ -37,6 +73,14 @@ fn Buffers.ends_batch(self, slot: Size) -> Bool { slot & @last_offset == @last_o
 // or runs backwards. Thousands of buffers and sources are too many for the processor to follow, so
 // this also asks early for the memory that the stream will need next.
 pub inline fn Buffers.peek_time_after(self, slot: Size) -> Int? {
+  claim if (slot + 1) % (1 << @offset_bits) == 0 { result is none }
+  claim if @is_waiting(slot) and result is some(time) {
+    history = @history(@stream_of(slot))
+    index = slot - history.slot_at(0)
+    slot + 1 < history.end and time == history.time_at(index + 1) and time >= history.time_at(index)
+  }
+
+  proof slot_is_in_its_stream(self, slot)
   if @ends_batch(slot) {
     @sources.prefetch(@stream_of(slot))
     for line in 1..8 { @slots.prefetch(slot - line * slots_per_cache_line) }
@@ -51,11 +95,36 @@ pub inline fn Buffers.peek_time_after(self, slot: Size) -> Int? {
 // Returns the slot of the stream's sighting after the one in `slot`, or none if the stream has
 // ended. It may overwrite the buffer, but it can be called again after a failure.
 pub fn Buffers.slot_after(edit self, slot: Size) -> Size? fails S.Failure {
+  spec stream = (old self).stream_of(slot)
+  spec before = (old self).history(stream)
+  proved require not before.has_ended and slot == before.slot_at(before.taken - 1)
+  claim @differs_only_in(stream, old self) and @history(stream).continues(before)
+  claim @history(stream).taken == before.taken
+  claim if succeeds { is_next_slot(@history(stream), result) } else { @history(stream) == before }
+
+  proof slot_is_in_its_stream(self, slot)
   if @ends_batch(slot) { @refill(@stream_of(slot)) } else { slot + 1 }
+}
+
+// True if `slot` is where the stream's next sighting is, or is none and there are no more.
+pub spec fn is_next_slot(history: History, slot: Size?) -> Bool {
+  match slot {
+    some(next) => history.taken < history.read.size and next == history.slot_at(history.taken)
+    none => history.has_ended
+  }
 }
 
 // Reads a stream's next batch, and returns its first slot, or none if the stream has ended.
 pub fn Buffers.refill(edit self, stream: Size) -> Size? fails S.Failure {
+  spec before = (old self).history(stream)
+
+  // A source is only read when its buffer is empty, and never after its end.
+  proved require before.taken == before.read.size and not before.has_ended
+  claim @differs_only_in(stream, old self) and @history(stream).continues(before)
+  claim @history(stream).taken == before.taken
+  claim if succeeds { is_next_slot(@history(stream), result) } else { @history(stream) == before }
+
+  proof buffers_are_apart(self, stream)
   end = (stream + 1) << @offset_bits
   edit batch = @slots[end - @batch_size..end]
   count = @sources[stream].read_batch(edit batch)
@@ -65,7 +134,24 @@ pub fn Buffers.refill(edit self, stream: Size) -> Size? fails S.Failure {
     panic("a source reported more sightings than its batch can hold")
   }
 
+  spec after = History { ..before, read: before.read + batch[..count], has_ended: count == 0 }
+  @histories = proof_only(@histories.with_item_at(stream, after))
   if count == 0 { return none }
   if count < batch.size { batch.copy_items(0, batch.size - count, count) }
   end - count
+}
+
+// Returns the entry for the sighting in `slot`, which has to be its stream's next.
+pub inline fn Buffers.hand_out(edit self, slot: Size) -> Entry {
+  spec stream = (old self).stream_of(slot)
+  spec before = (old self).history(stream)
+  proved require is_next_slot(before, slot)
+  claim result.camera == stream and before.read.get(before.taken) == result.sighting
+  claim @differs_only_in(stream, old self)
+  claim @history(stream) == History { ..before, taken: before.taken + 1 }
+
+  entry = Entry { camera: @stream_of(slot), sighting: @slots[slot] }
+  @histories =
+    proof_only(@histories.with_item_at(stream, History { ..before, taken: before.taken + 1 }))
+  entry
 }

@@ -106,7 +106,7 @@ pub Merger<S: Source + Owned> is Iterator {
       @start()
     }
 
-    Entry { camera: @buffers.stream_of(slot), sighting: @buffers.slots[slot] }
+    @buffers.hand_out(slot)
   }
 }
 
