@@ -231,12 +231,12 @@ test "nothing is allocated when the times outgrow short keys" {
   times = List.filled_by(300, at => if at < 150 { at } else { Int.max_value() })
   var merger = merger_of(streams_at(List.filled(40, times)), 4)
   var count = Int(merger.next() is not none)
-  expect merger.phase is :short_keys
+  expect merger.merge.phase is :short_keys
   expect sim.bytes_allocated(() => {
     while merger.next() is not none { count += 1 }
   }) == 0
 
-  expect count == 40 * 300 and merger.phase is :long_keys
+  expect count == 40 * 300 and merger.merge.phase is :long_keys
 }
 
 // A source that checks its own camera might fail with the same type as the merger does.
