@@ -10,7 +10,7 @@ import ./timeline { BatchSize, Entry, Sighting, Source }
 // A buffer has `1 << offset_bits` slots, so a slot's number is its stream's number followed by an
 // offset. A batch always ends at its buffer's last slot. So a slot's number also says whether more
 // of the batch follows, and a stream needs no cursor.
-pub type Buffers<S: Source + Owned> {
+pub type Buffers<S: Owned> {
   sources: List<S>,
   pub readonly slots: List<Sighting>,
   batch_size: BatchSize,
@@ -94,7 +94,7 @@ pub inline fn Buffers.peek_time_after(self, slot: Size) -> Int? {
 
 // Returns the slot of the stream's sighting after the one in `slot`, or none if the stream has
 // ended. It may overwrite the buffer, but it can be called again after a failure.
-pub fn Buffers.slot_after(edit self, slot: Size) -> Size? fails S.Failure {
+pub fn Buffers.slot_after<S: Source + Owned>(edit self, slot: Size) -> Size? fails S.Failure {
   spec stream = (old self).stream_of(slot)
   spec before = (old self).history(stream)
   proved require not before.has_ended and slot == before.slot_at(before.taken - 1)
@@ -115,7 +115,7 @@ pub spec fn is_next_slot(history: History, slot: Size?) -> Bool {
 }
 
 // Reads a stream's next batch, and returns its first slot, or none if the stream has ended.
-pub fn Buffers.refill(edit self, stream: Size) -> Size? fails S.Failure {
+pub fn Buffers.refill<S: Source + Owned>(edit self, stream: Size) -> Size? fails S.Failure {
   spec before = (old self).history(stream)
 
   // A source is only read when its buffer is empty, and never after its end.

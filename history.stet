@@ -1,7 +1,6 @@
 // What has happened to one camera's stream so far. The claims of the buffers and the merger are
 // written in these terms. None of this is compiled.
 
-import ./sort_key
 import ./timeline { Sighting }
 
 // `read` is all that the camera's source has delivered, and the first `taken` of those have been
@@ -27,4 +26,12 @@ pub spec fn History.continues(self, earlier: History) -> Bool {
     and @start == earlier.start
     and @end == earlier.end
     and (not earlier.has_ended or (@has_ended and @read.size == earlier.read.size))
+}
+
+// The stream has ended, and all of it has been handed out.
+pub spec fn History.is_finished(self) -> Bool { @has_ended and @taken == @read.size }
+
+// The sighting at `index` has been read, and doesn't run backwards from the one before it.
+pub spec fn History.is_good(self, index: Int) -> Bool {
+  0 <= index < @read.size and (index == 0 or @read[index - 1].time <= @read[index].time)
 }

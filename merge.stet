@@ -1,6 +1,9 @@
 // The workings of a Merger, which feed the buffers' sightings through a loser tree.
 
-import ./buffers { Buffers }
+part proofs/merge
+
+import ./buffers { Buffers, is_next_slot }
+import ./history { History }
 import ./loser_tree { LoserTree }
 import ./short_key { KeyFormat, ShortKey }
 import ./sort_key { SortKey, exhausted }
@@ -8,7 +11,7 @@ import ./timeline { BatchSize, Entry, RanBackwards, Sighting, Source }
 
 // It uses `short_tree` for as long as the times fit in its keys. `long_tree` has room to take
 // over, so that nothing has to be allocated partway through.
-pub type Merge<S: Source + Owned> {
+pub type Merge<S: Owned> {
   buffers: Buffers<S>,
   pub readonly phase: Phase,
   format: KeyFormat,
@@ -20,7 +23,35 @@ pub type Merge<S: Source + Owned> {
 // each camera's key is only its first slot, or `exhausted`.
 pub type Phase = starting(List<ShortKey>) | short_keys | long_keys | stopped(RanBackwards)
 
+pub spec fn Merge.history(self, camera: Int) -> History { @buffers.history(camera) }
+
+pub spec fn Merge.camera_count(self) -> Int { @buffers.stream_count() }
+
+// Whatever comes next from `other` belongs after a sighting at `time` from `camera`.
+pub spec fn Merge.is_later(self, other: Int, time: Int, camera: Int) -> Bool {
+  history = @history(other)
+  next_time = history.time_at(history.taken)
+  history.is_finished()
+    or (history.taken < history.read.size
+      and (time < next_time or (time == next_time and camera < other)))
+}
+
+// The camera's next sighting is earlier than its last, as `problem` says.
+pub spec fn Merge.ran_backwards(self, problem: RanBackwards) -> Bool {
+  history = @history(problem.camera)
+  0 < history.taken < history.read.size
+    and problem.previous_time == history.read[history.taken - 1].time
+    and problem.time == history.read[history.taken].time
+    and problem.photo == history.read[history.taken].photo
+    and problem.time < problem.previous_time
+}
+
 pub fn Merge.new(take sources: List<S>, batch_size: BatchSize) -> Merge<S> {
+  claim result.is_valid() and result.phase is :starting(_) and result.camera_count() == sources.size
+  claim every camera: Int {
+    result.history(camera).read.is_empty() and result.history(camera).taken == 0
+  }
+
   Merge {
     buffers: Buffers.new(sources, batch_size),
     phase: :starting([]),
@@ -30,34 +61,89 @@ pub fn Merge.new(take sources: List<S>, batch_size: BatchSize) -> Merge<S> {
   }
 }
 
-pub inline fn Merge.next(edit self) -> Entry? fails RanBackwards | S.Failure {
+pub inline fn Merge.next<S: Source + Owned>(edit self) -> Entry? fails RanBackwards | S.Failure {
+  proved require @is_valid()
+  claim @is_valid() and @camera_count() == (old self).camera_count()
+  claim every camera: Int { @history(camera).continues((old self).history(camera)) }
+  claim every camera: Int {
+    is_returned = succeeds and result is some(entry) and entry.camera == camera
+    @history(camera).taken == (old self).history(camera).taken + Int(is_returned)
+  }
+
+  claim if succeeds and result is some(entry) {
+    history = @history(entry.camera)
+    history.is_good(history.taken - 1) and entry.sighting == history.read[history.taken - 1]
+  }
+
+  claim if succeeds and result is some(entry) {
+    every other: Int {
+      other == entry.camera or @is_later(other, entry.sighting.time, entry.camera)
+    }
+  }
+
+  claim if succeeds and result is none {
+    every camera: Int { @history(camera).is_finished() }
+  }
+
+  claim if fails RanBackwards(problem) { @phase == :stopped(problem) }
+  claim if @phase is :stopped(problem) { fails RanBackwards(problem) }
+  claim if old @phase is :stopped(_) { @phase == old @phase }
+
+  proof if @phase is :short_keys | :long_keys { leader_was_taken(self) }
+
   // Between calls, the tree's winner is the sighting that was returned last. Replacing it now,
   // and not before it was returned, means that no sighting is in hand when a source fails.
-  slot = try if @phase is :short_keys {
+  winning = if @phase is :short_keys {
     camera = @buffers.stream_of(@format.slot_of(@short_tree.winner))
     if @short_tree.is_stalled(camera) {
+      prove every other: Int {
+        @tail(other) != @winner() or @winner() == exhausted or other == camera
+      } by {
+        only_the_leader_has_the_winner(self, other)
+      }
+
       @resume_and_advance_short(camera)
     } else {
+      proof short_key.lengthening_keeps_order(@format, @short_tree.tail(camera), @short_tree.winner)
       @advance_short(camera)
     }
   } else if @phase is :long_keys {
     camera = @buffers.stream_of(try long_slot(@long_tree.winner))
+    prove every other: Int { @tail(other) != @winner() or other == camera } by {
+      only_the_leader_has_the_winner(self, other)
+    }
+
     if @long_tree.is_stalled(camera) { @resume_long(camera) }
     @advance_long(camera)
   } else {
     @start()
   }
 
-  @buffers.hand_out(slot)
+  proof any_sighting_beats_the_sentinel(self)
+  slot = try winning
+  proof winner_is_earliest(self)
+  spec before = self
+  entry = @buffers.hand_out(slot)
+  proof handing_out_keeps_it_valid(before, self)
+  entry
 }
 
 // Reads each camera's first batch, builds a tree, and returns the first winner's slot. A merge
 // that has stopped fails here, which keeps that test out of the caller's loop.
-fn Merge.start(edit self) -> Size? {
+fn Merge.start<S: Source + Owned>(edit self) -> Size? {
+  proved require @is_valid(), @phase is :starting(_) | :stopped(_)
+  claim @has_only_read_since(old self)
+  claim if succeeds { @offers(result) } else { @is_valid() }
+  claim if fails RanBackwards(problem) { @phase == :stopped(problem) }
+  claim if @phase is :stopped(problem) { fails RanBackwards(problem) }
+  claim if old @phase is :stopped(_) { @phase == old @phase }
+
   if @phase is :stopped(problem) { fail problem }
   :starting(keys) = edit @phase else panic("the merge has started already")
   keys.reserve(@buffers.stream_count() - keys.size)
   while keys.size < @buffers.stream_count() {
+    invariant are_first_slots(@buffers, keys) and have_only_read(@buffers, old @buffers)
+
     keys.push(@buffers.refill(keys.size).map(slot => u64(slot)) else short_key.exhausted)
   }
 
@@ -66,30 +152,65 @@ fn Merge.start(edit self) -> Size? {
 }
 
 fn Merge.build_tree(edit self, take first_slots: List<ShortKey>) -> Size? {
+  proved require are_first_slots(@buffers, first_slots), first_slots.size == @camera_count()
+  proved require is_empty(@long_tree)
+  claim @offers(result) and identical(@buffers, old @buffers)
+
   var earliest = Int.max_value(), latest = Int.min_value()
-  for slot in first_slots {
+  for camera, slot in first_slots {
+    invariant every done in 0..camera {
+      first_slots[done] == short_key.exhausted or earliest <= @history(done).time_at(0) <= latest
+    }
+
+    invariant earliest > latest
+      or any done in 0..camera { first_slots[done] != short_key.exhausted }
+
+    proof first_key_is_at_zero(self, first_slots, camera)
     if slot == short_key.exhausted { continue }
     time = @buffers.slots[Int(slot)].time
     (earliest, latest) = (min(earliest, time), max(latest, time))
   }
 
   @phase = :long_keys
-  if earliest > latest { return none }  // No camera saw anything.
+  if earliest > latest {  // No camera saw anything.
+    prove every camera: Int { @tracks(camera, 0) and @history(camera).taken == 0 }
+    return none
+  }
 
   @format = KeyFormat.new(earliest, loser_tree.levels_for(first_slots.size) + @buffers.offset_bits)
+  proof slots_fit(@buffers, loser_tree.levels_for(first_slots.size))
+  prove every camera in 0..first_slots.size {
+    @first_key(first_slots[camera]) == key_at(@history(camera), 0)
+  } by {
+    first_key_is_at_zero(self, first_slots, camera)
+  }
+
   if @format.pack(latest, 0) is none {
     @long_tree = LoserTree.new(first_slots.map(slot => @first_key(slot)))
+    proof starts_poised(self, first_slots)
     return long_slot(@long_tree.winner)
   }
 
+  spec slots = first_slots
   var keys = take first_slots
-  for edit key in keys {
+  for camera, edit key in keys {
+    invariant keys.size == slots.size
+      and every left in camera..slots.size { keys[left] == slots[left] }
+    invariant every done in 0..camera {
+      @format.is_key(keys[done]) and @format.lengthen(keys[done]) == key_at(@history(done), 0)
+    }
+
+    proof first_key_is_at_zero(self, slots, camera)
     key = @format.shorten(@first_key(key)) else panic("the latest one fits")
   }
 
   @short_tree = LoserTree.new(keys)
   @long_tree.reserve_for(@short_tree)
   @phase = :short_keys
+  prove every camera in 0..slots.size { @head(camera) == key_at(@history(camera), 0) }
+  proof starts_poised(self, slots)
+  proof loser_tree.winner_is_least(@short_tree)
+  proof any_sighting_beats_the_sentinel(self)
   @format.slot_of(@short_tree.winner)
 }
 
@@ -100,42 +221,89 @@ fn Merge.first_key(self, slot: ShortKey) -> SortKey {
 
 // Replaces the winner, which is from `camera`, and returns the new winner's slot.
 inline fn Merge.advance_short(edit self, camera: Size) -> Size? {
+  proved require @phase is :short_keys, @can_advance(camera)
+  claim @offers(result) and identical(@buffers, old @buffers)
+
+  spec before = self
+  rising = @short_tree.advance(camera)
+  proof advancing_poises_it(before, self, camera)
+  spec advanced = self
+  spec riser = @short_tree.riser(camera)
+  proof head_is_waiting(self, riser)
+  proof short_key.sentinel_ends_a_batch(@format, @buffers.offset_bits)
+
   // The sentinel's slot is all ones, so it looks like the end of a batch.
-  slot = @format.slot_of(@short_tree.advance(camera))
+  slot = @format.slot_of(rising)
   if @buffers.peek_time_after(slot) is some(time) and @format.pack(time, slot + 1) is some(key) {
+    proof short_key.lengthening_keeps_order(@format, rising, key)
     @short_tree.play_ahead(camera, @buffers.stream_of(slot), key)
+    proof playing_ahead_keeps_it_poised(advanced, self, riser)
   }
 
+  proof loser_tree.winner_is_least(@short_tree)
   if @short_tree.winner == short_key.exhausted { none } else { @format.slot_of(@short_tree.winner) }
 }
 
 // Moves to long keys if the camera's next time doesn't fit in a short one.
-fn Merge.resume_and_advance_short(edit self, camera: Size) -> Size? {
+fn Merge.resume_and_advance_short<S: Source + Owned>(edit self, camera: Size) -> Size? {
+  proved require @phase is :short_keys, @is_running()
+  proved require @winner() == exhausted or (camera == @leader() and @tail(camera) == @winner())
+  claim @has_only_read_since(old self)
+  claim if succeeds { @offers(result) } else { @is_valid() }
+  claim if fails RanBackwards(problem) { @phase == :stopped(problem) }
+  claim if @phase is :stopped(problem) { fails RanBackwards(problem) }
+
+  proof leader_was_taken(self)
   if @short_tree.winner == short_key.exhausted { return none }
+  spec before = self
   key = @read_key_after(@format.lengthen(@short_tree.winner))
+  proof key_is_its_cameras(@buffers, camera, @history(camera).taken)
   if @format.shorten(key) is some(short) {
+    proof short_key.lengthening_keeps_order(@format, @short_tree.tail(camera), @short_tree.winner)
     @short_tree.resume(camera, short)
+    proof resuming_lets_it_advance(before, self, camera)
     return @advance_short(camera)
   }
 
   loser_tree.convert(edit @long_tree, @short_tree, @format)
   @phase = :long_keys
+  proof loser_tree.winner_is_least(@long_tree)
+  proof only_the_leader_has_the_winner(before, @long_tree.leader())
   @long_tree.resume(camera, key)
+  proof resuming_lets_it_advance(before, self, camera)
   @advance_long(camera)
 }
 
 inline fn Merge.advance_long(edit self, camera: Size) -> Size? {
-  if long_slot(@long_tree.advance(camera)) is some(slot)
-      and @buffers.peek_time_after(slot) is some(time) {
+  proved require @phase is :long_keys, @can_advance(camera)
+  claim @offers(result) and identical(@buffers, old @buffers)
+
+  spec before = self
+  rising = @long_tree.advance(camera)
+  proof advancing_poises_it(before, self, camera)
+  spec advanced = self
+  spec riser = @long_tree.riser(camera)
+  proof head_is_waiting(self, riser)
+  if long_slot(rising) is some(slot) and @buffers.peek_time_after(slot) is some(time) {
     @long_tree.play_ahead(camera, @buffers.stream_of(slot), sort_key.pack(time, slot + 1))
+    proof playing_ahead_keeps_it_poised(advanced, self, riser)
   }
 
   long_slot(@long_tree.winner)
 }
 
-fn Merge.resume_long(edit self, camera: Size) {
+fn Merge.resume_long<S: Source + Owned>(edit self, camera: Size) {
+  proved require @phase is :long_keys, @is_running(), @winner() != exhausted
+  proved require camera == @leader() and @tail(camera) == @winner()
+  claim @has_only_read_since(old self)
+  claim if succeeds { @phase is :long_keys and @can_advance(camera) } else { @is_valid() }
+  claim if fails RanBackwards(problem) { @phase == :stopped(problem) }
+  claim if @phase is :stopped(problem) { fails RanBackwards(problem) }
+
+  spec before = self
   key = @read_key_after(@long_tree.winner)
   @long_tree.resume(camera, key)
+  proof resuming_lets_it_advance(before, self, camera)
 }
 
 fn long_slot(key: SortKey) -> Size? {
@@ -143,8 +311,26 @@ fn long_slot(key: SortKey) -> Size? {
 }
 
 // Returns the key of the same camera's next sighting, which may take a new batch.
-fn Merge.read_key_after(edit self, key: SortKey) -> SortKey {
+fn Merge.read_key_after<S: Source + Owned>(edit self, key: SortKey) -> SortKey {
+  spec camera = (old self).leader()
+  proved require @is_running(), key == @winner(), key != exhausted
+  claim @has_only_read_since(old self) and @buffers.differs_only_in(camera, old @buffers)
+  claim identical(self, Merge { ..old self, buffers: @buffers, phase: @phase })
+  claim if succeeds {
+    history = @history(camera)
+    @phase == old @phase
+      and is_known(history, history.taken)
+      and result == key_at(history, history.taken)
+  } else {
+    @is_valid()
+  }
+
+  claim if fails RanBackwards(problem) { @phase == :stopped(problem) }
+  claim if @phase is :stopped(problem) { fails RanBackwards(problem) }
+
+  proof leader_was_taken(self)
   slot = @buffers.slot_after(sort_key.slot_of(key)) else return exhausted
+  proof buffers.next_slot_has_next_sighting(@buffers, camera, slot)
   Sighting { time, photo, .. } = @buffers.slots[slot]
   previous_time = sort_key.time_of(key)
   if time < previous_time {

@@ -14,7 +14,7 @@ pub const exhausted: ShortKey = 0xffff_ffff_ffff_ffff
 pub type SlotBits = Int where 1 <= it <= 56
 
 // Says how one merge packs its keys. They can hold the times from `earliest` to `earliest + span`.
-pub type KeyFormat { earliest: Int, span: u64, slot_bits: SlotBits, slot_mask: Size }
+pub type KeyFormat { earliest: Int, span: u64, pub readonly slot_bits: SlotBits, slot_mask: Size }
   where span < exhausted >> slot_bits,
     slot_mask == (1 << slot_bits) - 1,
     i128(earliest) + span <= Int.max_value()
@@ -33,6 +33,7 @@ pub spec fn KeyFormat.is_key(self, key: ShortKey) -> Bool {
 // Returns none if the time is out of range.
 pub inline fn KeyFormat.pack(self, time: Int, slot: Size) -> ShortKey? {
   require slot <= @slot_mask
+  proved require slot <= @slot_mask
   claim (result is not none) == (@earliest <= time <= @earliest + @span)
   claim if result is some(key) {
     key < exhausted and @is_key(key) and @lengthen(key) == sort_key.pack(time, slot)
@@ -46,6 +47,7 @@ pub inline fn KeyFormat.pack(self, time: Int, slot: Size) -> ShortKey? {
 pub fn KeyFormat.slot_of(self, key: ShortKey) -> Size { Int(key & u64(@slot_mask)) }
 
 pub fn KeyFormat.shorten(self, key: SortKey) -> ShortKey? {
+  proved require key == sort_key.exhausted or 0 <= sort_key.slot_of(key) <= @slot_mask
   claim if result is some(short) { @is_key(short) and @lengthen(short) == key }
 
   if key == sort_key.exhausted { return exhausted }
@@ -90,4 +92,11 @@ pub proof fn short_keys_order_as_long_ones_do(format: KeyFormat, a: SortKey, b: 
   claim if format.shorten(a) is some(short_a) and format.shorten(b) is some(short_b) {
     (short_a < short_b) == (a < b)
   }
+}
+
+pub proof fn sentinel_ends_a_batch(format: KeyFormat, offset_bits: Int) {
+  require 0 <= offset_bits <= format.slot_bits
+  claim (format.slot_of(exhausted) + 1) % (1 << offset_bits) == 0
+
+  prove format.slot_of(exhausted) + 1 == 1 << format.slot_bits
 }

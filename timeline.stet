@@ -53,6 +53,7 @@ pub ListSource is Source {
 
 // An iterator over the timeline. It's unique, since a copy would give the same sightings again.
 pub unique type Merger<S: Source + Owned> { merge: Merge<S> }
+  claim @merge.is_valid()
 
 // Takes one source for each camera, in camera order. Nothing is read until an entry is asked for.
 pub fn Merger.new(take sources: List<S>, batch_size: BatchSize = default_batch_size) -> Merger<S> {

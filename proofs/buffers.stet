@@ -16,7 +16,7 @@ spec fn is_buffered(history: History, slots: [Sighting]) -> Bool {
     }
 }
 
-proof fn slot_is_in_its_stream<S: Source + Owned>(buffers: Buffers<S>, slot: Size) {
+proof fn slot_is_in_its_stream<S: Owned>(buffers: Buffers<S>, slot: Size) {
   spec history = buffers.history(buffers.stream_of(slot))
   claim buffers.ends_batch(slot) == ((slot + 1) % (1 << buffers.offset_bits) == 0)
   claim if buffers.stream_of(slot) < buffers.stream_count() {
@@ -25,7 +25,7 @@ proof fn slot_is_in_its_stream<S: Source + Owned>(buffers: Buffers<S>, slot: Siz
 }
 
 // The buffers don't overlap, and they're in camera order.
-pub proof fn buffers_are_apart<S: Source + Owned>(buffers: Buffers<S>, stream: Int) {
+pub proof fn buffers_are_apart<S: Owned>(buffers: Buffers<S>, stream: Int) {
   require 0 <= stream < buffers.stream_count()
   claim every earlier in 0..stream {
     buffers.history(earlier).end <= buffers.history(stream).start
@@ -36,7 +36,19 @@ pub proof fn buffers_are_apart<S: Source + Owned>(buffers: Buffers<S>, stream: I
   }
 }
 
-pub proof fn stream_has_its_slots<S: Source + Owned>(buffers: Buffers<S>, stream: Int, slot: Size) {
+pub proof fn stream_has_its_slots<S: Owned>(buffers: Buffers<S>, stream: Int, slot: Size) {
   require buffers.history(stream).start <= slot < buffers.history(stream).end
   claim buffers.stream_of(slot) == stream and slot < buffers.slots.size
+}
+
+pub proof fn next_slot_has_next_sighting<S: Owned>(buffers: Buffers<S>, stream: Int, slot: Size) {
+  spec history = buffers.history(stream)
+
+  require is_next_slot(history, slot)
+
+  claim buffers.stream_of(slot) == stream
+    and history.start <= slot < history.end <= buffers.slots.size
+  claim buffers.slots[slot] == history.read[history.taken]
+
+  stream_has_its_slots(buffers, stream, slot)
 }
