@@ -35,3 +35,7 @@ pub spec fn History.is_finished(self) -> Bool { @has_ended and @taken == @read.s
 pub spec fn History.is_good(self, index: Int) -> Bool {
   0 <= index < @read.size and (index == 0 or @read[index - 1].time <= @read[index].time)
 }
+
+pub spec fn History.handed_out(self) -> List<Sighting> {
+  if 0 <= @taken <= @read.size { @read[..@taken] } else { [] }
+}
