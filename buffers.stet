@@ -30,6 +30,19 @@ pub spec fn Buffers.history(self, stream: Int) -> History {
   @histories.get(stream) else History { has_ended: true }
 }
 
+// What was read from a stream and what's still to come, if its source can say.
+pub spec fn Buffers.whole_stream<S: Source + Owned>(self, stream: Int) -> List<Sighting>? {
+  history = @history(stream)
+  if history.has_ended { return history.read }
+  history.read + try (try @sources.get(stream)).unread_sightings()
+}
+
+pub spec fn Buffers.has_same_streams<S: Source + Owned>(self, before: Buffers<S>) -> Bool {
+  every stream: Int {
+    if before.whole_stream(stream) is some(whole) { @whole_stream(stream) == whole }
+  }
+}
+
 // The buffers are as they were `before`, except for one stream's history.
 pub spec fn Buffers.differs_only_in(self, stream: Int, before: Buffers<S>) -> Bool {
   @stream_count() == before.stream_count()
@@ -47,8 +60,12 @@ pub type OffsetBits = Int where 0 <= it < 64
 
 const slots_per_cache_line = 4
 
-pub fn Buffers.new(take sources: List<S>, batch_size: BatchSize) -> Buffers<S> {
+pub fn Buffers.new<S: Source + Owned>(take sources: List<S>, batch_size: BatchSize) -> Buffers<S> {
   claim result.stream_count() == sources.size
+  claim every stream in 0..sources.size {
+    result.whole_stream(stream) == sources[stream].unread_sightings()
+  }
+
   claim every stream in 0..sources.size {
     history = result.history(stream)
     history.read.is_empty() and history.taken == 0 and not history.has_ended
@@ -99,7 +116,7 @@ pub fn Buffers.slot_after<S: Source + Owned>(edit self, slot: Size) -> Size? fai
   spec before = (old self).history(stream)
   proved require not before.has_ended and slot == before.slot_at(before.taken - 1)
   claim @differs_only_in(stream, old self) and @history(stream).continues(before)
-  claim @history(stream).taken == before.taken
+  claim @history(stream).taken == before.taken and @has_same_streams(old self)
   claim if succeeds { is_next_slot(@history(stream), result) } else { @history(stream) == before }
 
   proof slot_is_in_its_stream(self, slot)
@@ -121,7 +138,7 @@ pub fn Buffers.refill<S: Source + Owned>(edit self, stream: Size) -> Size? fails
   // A source is only read when its buffer is empty, and never after its end.
   proved require before.taken == before.read.size and not before.has_ended
   claim @differs_only_in(stream, old self) and @history(stream).continues(before)
-  claim @history(stream).taken == before.taken
+  claim @history(stream).taken == before.taken and @has_same_streams(old self)
   claim if succeeds { is_next_slot(@history(stream), result) } else { @history(stream) == before }
 
   proof buffers_are_apart(self, stream)
@@ -142,12 +159,12 @@ pub fn Buffers.refill<S: Source + Owned>(edit self, stream: Size) -> Size? fails
 }
 
 // Returns the entry for the sighting in `slot`, which has to be its stream's next.
-pub inline fn Buffers.hand_out(edit self, slot: Size) -> Entry {
+pub inline fn Buffers.hand_out<S: Source + Owned>(edit self, slot: Size) -> Entry {
   spec stream = (old self).stream_of(slot)
   spec before = (old self).history(stream)
   proved require is_next_slot(before, slot)
   claim result.camera == stream and before.read.get(before.taken) == result.sighting
-  claim @differs_only_in(stream, old self)
+  claim @differs_only_in(stream, old self) and @has_same_streams(old self)
   claim @history(stream) == History { ..before, taken: before.taken + 1 }
 
   entry = Entry { camera: @stream_of(slot), sighting: @slots[slot] }

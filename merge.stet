@@ -25,6 +25,10 @@ pub type Phase = starting(List<ShortKey>) | short_keys | long_keys | stopped(Ran
 
 pub spec fn Merge.history(self, camera: Int) -> History { @buffers.history(camera) }
 
+pub spec fn Merge.whole_stream<S: Source + Owned>(self, camera: Int) -> List<Sighting>? {
+  @buffers.whole_stream(camera)
+}
+
 pub spec fn Merge.camera_count(self) -> Int { @buffers.stream_count() }
 
 // Whatever comes next from `other` belongs after a sighting at `time` from `camera`.
@@ -46,10 +50,14 @@ pub spec fn Merge.ran_backwards(self, problem: RanBackwards) -> Bool {
     and problem.time < problem.previous_time
 }
 
-pub fn Merge.new(take sources: List<S>, batch_size: BatchSize) -> Merge<S> {
+pub fn Merge.new<S: Source + Owned>(take sources: List<S>, batch_size: BatchSize) -> Merge<S> {
   claim result.is_valid() and result.phase is :starting(_) and result.camera_count() == sources.size
   claim every camera: Int {
     result.history(camera).read.is_empty() and result.history(camera).taken == 0
+  }
+
+  claim every camera in 0..sources.size {
+    result.whole_stream(camera) == sources[camera].unread_sightings()
   }
 
   Merge {
@@ -64,6 +72,7 @@ pub fn Merge.new(take sources: List<S>, batch_size: BatchSize) -> Merge<S> {
 pub inline fn Merge.next<S: Source + Owned>(edit self) -> Entry? fails RanBackwards | S.Failure {
   proved require @is_valid()
   claim @is_valid() and @camera_count() == (old self).camera_count()
+  claim @buffers.has_same_streams(old @buffers)
   claim every camera: Int { @history(camera).continues((old self).history(camera)) }
   claim every camera: Int {
     is_returned = succeeds and result is some(entry) and entry.camera == camera

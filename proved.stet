@@ -1,7 +1,30 @@
 // A generic function's claims are only proved for the types that it's used with, so this uses them.
 
 import ./stable_sort { end_to_end, is_stable_sort, runs_forwards }
-import ./timeline { Entry, Merger, RanBackwards, Sighting, Source }
+import ./timeline { BatchSize, Entry, ListSource, Merger, RanBackwards, Sighting, Source }
+
+// The three rules of SPEC.md, from the caller's lists to the last entry.
+pub fn merge_lists(streams: List<List<Sighting>>, batch_size: BatchSize) -> List<Entry>
+    fails RanBackwards {
+  claim fails == any stream in streams { not runs_forwards(stream) }
+  claim if succeeds { is_stable_sort(result, end_to_end(streams)) }
+  claim terminates
+
+  var merger = Merger.new(streams.map(stream => ListSource.new(stream)), batch_size)
+  var entries = List<Entry>()
+  loop {
+    invariant entries == merger.entries() and merger.streams().size == streams.size
+    invariant every camera, stream in streams { merger.whole_stream(camera) == stream }
+    invariant entries.size <= end_to_end(streams).size
+    decreases end_to_end(streams).size - entries.size
+
+    entries.push(merger.next() else break)
+    proof stable_sort.has_no_extra_entries(entries, streams, streams.size)
+  }
+
+  prove merger.streams() == streams
+  entries
+}
 
 // Proofs know nothing of a port's answers. So this source may write anything to its batch, report
 // any count, or fail at any point, and what's proved for it doesn't depend on how a source behaves.

@@ -105,3 +105,19 @@ proof fn last_camera_comes_last(entries: [Entry], camera: Int, time: Int) {
     }
   }
 }
+
+// If no camera has more entries than sightings, nor do the first `count` cameras together.
+pub proof fn has_no_extra_entries(entries: [Entry], streams: [List<Sighting>], count: Int) {
+  require 0 <= count <= streams.size <= Int.max_value()
+  require every entry in entries { 0 <= entry.camera }
+  require every camera in 0..count { from_camera(entries, camera).size <= streams[camera].size }
+  decreases count
+  claim entries.count(entry => entry.camera < count) <= end_to_end(streams[..count]).size
+
+  if count > 0 {
+    has_no_extra_entries(entries, streams, count - 1)
+    prove streams[..count][..count - 1] == streams[..count - 1]
+    prove entries.count(entry => entry.camera < count)
+      == entries.count(entry => entry.camera < count - 1) + from_camera(entries, count - 1).size
+  }
+}

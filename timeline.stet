@@ -36,12 +36,28 @@ pub trait Source {
   // fewer than would fit, but 0 means that the stream has ended, and it won't be read again. If it
   // fails, whatever it wrote is ignored, so it should offer those sightings again the next time.
   read_batch(edit self, edit batch: [Sighting]) -> Size fails Self.Failure
+    claim if (old self).unread_sightings() is some(before) {
+      @unread_sightings() is some(after)
+        and if succeeds {
+          result <= batch.size
+            and before == batch[..result] + after
+            and (result > 0 or before.is_empty() or batch.is_empty())
+        } else {
+          after == before
+        }
+    }
+
+  // This is optional, and only for claims. A source that knows its whole stream can give what's
+  // left of it here. The merger's claims then reach back to that, and not just to what was read.
+  spec unread_sightings(self) -> List<Sighting>? { none }
 }
 
 // A source for sightings that are already in memory.
 pub type ListSource { sightings: List<Sighting>, position: Size } where position <= sightings.size
 
 pub fn ListSource.new(take sightings: List<Sighting>) -> ListSource {
+  claim result.unread_sightings() is some(unread) and unread == sightings
+
   ListSource { sightings, position: 0 }
 }
 
@@ -52,6 +68,8 @@ pub ListSource is Source {
     @position += count
     count
   }
+
+  spec fn unread_sightings(self) -> List<Sighting>? { @sightings[@position..] }
 }
 
 // An iterator over the timeline. It's unique, since a copy would give the same sightings again.
@@ -81,6 +99,11 @@ pub spec fn Merger.streams(self) -> List<List<Sighting>> {
   range_list(0, @merge.camera_count()).map(camera => @merge.history(camera).read)
 }
 
+// For claims: a camera's stream from start to end, if its source can say what's unread.
+pub spec fn Merger.whole_stream(self, camera: Int) -> List<Sighting>? {
+  @merge.whole_stream(camera)
+}
+
 // For claims: whether every source has reported the end of its stream.
 pub spec fn Merger.has_read_everything(self) -> Bool {
   every camera: Int { @merge.history(camera).has_ended }
@@ -96,6 +119,9 @@ pub fn Merger.new(take sources: List<S>, batch_size: BatchSize = default_batch_s
   claim result.entries().is_empty() and result.problem() is none
   claim result.streams().size == sources.size
     and every stream in result.streams() { stream.is_empty() }
+  claim every camera in 0..sources.size {
+    result.whole_stream(camera) == sources[camera].unread_sightings()
+  }
 
   Merger { merge: Merge.new(sources, batch_size), given: proof_only([]) }
 }
@@ -110,6 +136,17 @@ pub Merger<S: Source + Owned> is Iterator {
   inline fn next(edit self) -> Entry? fails RanBackwards | S.Failure {
     claim @entries()
       == (old self).entries() + if succeeds and result is some(entry) { [entry] } else { [] }
+
+    // What was read before stays as it was, and what's read is the start of the whole stream.
+    claim @streams().size == (old self).streams().size
+    claim every camera, stream in (old self).streams() { stream.is_prefix_of(@streams()[camera]) }
+    claim every camera, stream in @streams() {
+      if (old self).whole_stream(camera) is some(whole) {
+        @whole_stream(camera) == whole
+          and stream.is_prefix_of(whole)
+          and (stream == whole or not @has_read_everything())
+      }
+    }
 
     // The timeline only ends when it's complete, and no camera has run backwards.
     claim if succeeds and result is none {
@@ -129,7 +166,6 @@ pub Merger<S: Source + Owned> is Iterator {
 
     claim if (old self).problem() is some(problem) { @problem() == problem }
 
-    spec before = @merge
     next = @merge.next()
     @given = proof_only(@given + if next is some(entry) { [entry] } else { [] })
     proof if next is none { stable_sort.order_makes_a_stable_sort(@given, @streams()) }

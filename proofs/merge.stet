@@ -135,14 +135,16 @@ spec fn is_first_slot(history: History, slot: ShortKey?) -> Bool {
   }
 }
 
-spec fn have_only_read<S: Owned>(now: Buffers<S>, before: Buffers<S>) -> Bool {
-  now.stream_count() == before.stream_count() and every camera: Int {
-    now.history(camera).continues(before.history(camera))
-      and now.history(camera).taken == before.history(camera).taken
-  }
+spec fn have_only_read<S: Source + Owned>(now: Buffers<S>, before: Buffers<S>) -> Bool {
+  now.stream_count() == before.stream_count()
+    and now.has_same_streams(before)
+    and every camera: Int {
+      now.history(camera).continues(before.history(camera))
+        and now.history(camera).taken == before.history(camera).taken
+    }
 }
 
-spec fn Merge.has_only_read_since(self, before: Merge<S>) -> Bool {
+spec fn Merge.has_only_read_since<S: Source + Owned>(self, before: Merge<S>) -> Bool {
   have_only_read(@buffers, before.buffers)
 }
 
