@@ -146,16 +146,18 @@ pub fn Buffers.refill<S: Source + Owned>(edit self, stream: Size) -> Size? fails
   edit batch = @slots[end - @batch_size..end]
   count = @sources[stream].read_batch(edit batch)
 
-  // To believe this count would be to hand out another stream's sightings as this one's.
-  if count > batch.size {
-    panic("a source reported more sightings than its batch can hold")
-  }
+  if count > batch.size { refuse_count() }
 
   spec after = History { ..before, read: before.read + batch[..count], has_ended: count == 0 }
   @histories = proof_only(@histories.with_item_at(stream, after))
   if count == 0 { return none }
   if count < batch.size { batch.copy_items(0, batch.size - count, count) }
   end - count
+}
+
+// To believe such a count would be to hand out another stream's sightings as this one's.
+pub fn refuse_count() -> never {
+  panic("a source reported more sightings than its batch can hold")
 }
 
 // Returns the entry for the sighting in `slot`, which has to be its stream's next.

@@ -42,7 +42,7 @@ pub u64 is TreeKey {
 }
 
 const top_levels = 4
-const group_count = 1 << top_levels
+pub const group_count = 1 << top_levels
 const unrolled_levels = 8
 
 // Node 1 is the root, and node n's children are 2n and 2n + 1, so node 0 isn't used. Each node
@@ -78,6 +78,8 @@ pub spec fn LoserTree.tail(self, stream: Int) -> K {
   if stream < 0 { K.exhausted } else { @lower.get(@losers.size + stream) else K.exhausted }
 }
 
+pub spec fn LoserTree.leaf_count(self) -> Int { @losers.size }
+
 // The stream whose head is the winner.
 pub spec fn LoserTree.leader(self) -> Int { @risers.get(@leading_group()) else 0 }
 
@@ -93,6 +95,7 @@ pub spec fn LoserTree.has_new_tail(self, before: LoserTree<K>, stream: Int, key:
     and (every other: Int { @head(other) == before.head(other) })
     and @winner == before.winner
     and @leader() == before.leader()
+    and @leaf_count() == before.leaf_count()
 }
 
 type Levels = Int where 0 <= it < 64
@@ -107,7 +110,7 @@ pub fn levels_for(streams: Size) -> Int {
 
 // A tree of no streams, to be replaced or converted into.
 pub fn LoserTree.empty() -> LoserTree<K> {
-  claim result.is_valid() and result.winner == K.exhausted
+  claim result.is_valid() and result.winner == K.exhausted and result.leaf_count() == group_count
   claim every stream: Int {
     result.head(stream) == K.exhausted and result.tail(stream) == K.exhausted
   }
@@ -129,7 +132,7 @@ pub fn LoserTree.empty() -> LoserTree<K> {
 // Every group starts out stalled.
 pub fn LoserTree.new(keys: [K]) -> LoserTree<K> {
   claim result.winner == (keys.min() else K.exhausted)
-  claim result.is_valid()
+  claim result.is_valid() and result.leaf_count() == 1 << levels_for(keys.size)
   claim every stream: Int { result.head(stream) == (keys.get(stream) else K.exhausted) }
   claim every stream: Int { result.tail(stream) == (keys.get(stream) else K.exhausted) }
 
@@ -196,7 +199,7 @@ pub fn LoserTree.reserve_for<K: TreeKey, Other: TreeKey>(edit self, other: Loser
 // Makes `long` a copy of `short` that has long keys. This allocates nothing after `reserve_for`.
 pub fn convert(edit long: LoserTree<SortKey>, short: LoserTree<ShortKey>, format: KeyFormat) {
   require long.losers.size <= short.losers.size
-  proved require short.is_valid()
+  proved require short.is_valid(), long.leaf_count() <= short.leaf_count()
   claim long.is_valid() and long.winner == format.lengthen(short.winner)
   claim every stream: Int { long.head(stream) == format.lengthen(short.head(stream)) }
   claim every stream: Int { long.tail(stream) == format.lengthen(short.tail(stream)) }
@@ -226,7 +229,7 @@ pub fn convert(edit long: LoserTree<SortKey>, short: LoserTree<ShortKey>, format
 // Here and below, `stream` is the winner's stream. If its group is stalled, the tree needs that
 // stream's next key before it can go on.
 pub fn LoserTree.is_stalled(self, stream: Size) -> Bool {
-  proved require @is_valid(), stream == @leader() or @winner == K.exhausted
+  proved require @is_valid(), stream < @leaf_count(), stream == @leader() or @winner == K.exhausted
   claim if result {
     any stalled: Int { @tail(stalled) == @winner }
   }
@@ -236,13 +239,11 @@ pub fn LoserTree.is_stalled(self, stream: Size) -> Bool {
   proof {
     leader_has_the_winner(self)
     winner_is_least(self)
-    if stream < @losers.size {
-      queued_is_least(self, stream)
-      group = stream >> @group_levels
-      queued_is_a_tail(@losers, @lower, @group_levels, group)
-      bracket.root_is_least(@losers, @upper, 1, group_count, group_count + group)
-      prove @tail(winning_stream(@lower, group)) == @queued[group]
-    }
+    queued_is_least(self, stream)
+    group = stream >> @group_levels
+    queued_is_a_tail(@losers, @lower, @group_levels, group)
+    bracket.root_is_least(@losers, @upper, 1, group_count, group_count + group)
+    prove @tail(winning_stream(@lower, group)) == @queued[group]
   }
 
   @queued[stream >> @group_levels] == @winner
@@ -262,7 +263,7 @@ pub fn LoserTree.resume(edit self, stream: Size, key: K) {
 // returns the key that went up from it. Until `play_ahead` replaces that, the group waits.
 pub inline fn LoserTree.advance(edit self, stream: Size) -> K {
   proved require @can_advance(), @winner != K.exhausted, stream == @leader()
-  claim @is_valid()
+  claim @is_valid() and @leaf_count() == (old self).leaf_count()
   claim @head(stream) == (old self).tail(stream)
   claim every other: Int { other == stream or @head(other) == (old self).head(other) }
   claim every other: Int { @tail(other) == (old self).tail(other) }

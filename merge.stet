@@ -104,6 +104,7 @@ pub inline fn Merge.next<S: Source + Owned>(edit self) -> Entry? fails RanBackwa
   // and not before it was returned, means that no sighting is in hand when a source fails.
   winning = if @phase is :short_keys {
     camera = @buffers.stream_of(@format.slot_of(@short_tree.winner))
+    proof short_key.slot_fits(@format, @short_tree.winner, @buffers.offset_bits)
     if @short_tree.is_stalled(camera) {
       prove every other: Int {
         @tail(other) != @winner() or @winner() == exhausted or other == camera
@@ -122,6 +123,7 @@ pub inline fn Merge.next<S: Source + Owned>(edit self) -> Entry? fails RanBackwa
       only_the_leader_has_the_winner(self, other)
     }
 
+    proof loser_tree.winner_is_least(@long_tree)
     if @long_tree.is_stalled(camera) { @resume_long(camera) }
     @advance_long(camera)
   } else {
@@ -197,6 +199,7 @@ fn Merge.build_tree(edit self, take first_slots: List<ShortKey>) -> Size? {
   if @format.pack(latest, 0) is none {
     @long_tree = LoserTree.new(first_slots.map(slot => @first_key(slot)))
     proof starts_poised(self, first_slots)
+    proof winner_has_a_slot(self)
     return long_slot(@long_tree.winner)
   }
 
@@ -298,6 +301,7 @@ inline fn Merge.advance_long(edit self, camera: Size) -> Size? {
     proof playing_ahead_keeps_it_poised(advanced, self, riser)
   }
 
+  proof winner_has_a_slot(self)
   long_slot(@long_tree.winner)
 }
 
@@ -316,6 +320,8 @@ fn Merge.resume_long<S: Source + Owned>(edit self, camera: Size) {
 }
 
 fn long_slot(key: SortKey) -> Size? {
+  proved require key == exhausted or 0 <= sort_key.slot_of(key) <= 1 << 56
+
   if key == exhausted { none } else { sort_key.slot_of(key) }
 }
 

@@ -1,5 +1,6 @@
 // A generic function's claims are only proved for the types that it's used with, so this uses them.
 
+import ./buffers
 import ./stable_sort { end_to_end, is_stable_sort, runs_forwards }
 import ./timeline { BatchSize, Entry, ListSource, Merger, RanBackwards, Sighting, Source }
 
@@ -59,4 +60,11 @@ pub fn merge_anything(edit merger: Merger<AnySource>) -> List<Entry> fails RanBa
   }
 
   entries
+}
+
+pub fn next_of_anything(edit merger: Merger<AnySource>) -> Entry? fails RanBackwards | ReadFailed {
+  claim never panics except [buffers.refuse_count]
+  claim terminates
+
+  merger.next()
 }

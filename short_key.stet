@@ -100,3 +100,8 @@ pub proof fn sentinel_ends_a_batch(format: KeyFormat, offset_bits: Int) {
 
   prove format.slot_of(exhausted) + 1 == 1 << format.slot_bits
 }
+
+pub proof fn slot_fits(format: KeyFormat, key: ShortKey, offset_bits: Int) {
+  require 0 <= offset_bits <= format.slot_bits
+  claim format.slot_of(key) >> offset_bits < 1 << (format.slot_bits - offset_bits)
+}

@@ -114,7 +114,7 @@ proof fn leader_has_the_winner<K: TreeKey>(tree: LoserTree<K>) {
 // The winner is the smallest of the streams' heads.
 pub proof fn winner_is_least<K: TreeKey>(tree: LoserTree<K>) {
   require tree.is_valid()
-  claim 0 <= tree.leader() <= Int.max_value() and tree.head(tree.leader()) == tree.winner
+  claim 0 <= tree.leader() < tree.leaf_count() and tree.head(tree.leader()) == tree.winner
   claim every stream: Int { tree.winner <= tree.head(stream) }
 
   leader_has_the_winner(tree)

@@ -50,6 +50,8 @@ spec fn Merge.has_valid_tree(self) -> Bool {
 spec fn Merge.fits_short_keys(self) -> Bool {
   @buffers.slots.size <= 1 << @format.slot_bits
     and @buffers.offset_bits <= @format.slot_bits
+    and @short_tree.leaf_count() == 1 << (@format.slot_bits - @buffers.offset_bits)
+    and @long_tree.leaf_count() <= @short_tree.leaf_count()
     and (every camera: Int { @format.is_key(@short_tree.head(camera)) })
     and (every camera: Int { @format.is_key(@short_tree.tail(camera)) })
 }
@@ -115,9 +117,12 @@ spec fn Merge.can_advance(self, camera: Int) -> Bool {
 }
 
 spec fn is_empty(tree: LoserTree<SortKey>) -> Bool {
-  tree.is_valid() and tree.winner == exhausted and every camera: Int {
-    tree.head(camera) == exhausted and tree.tail(camera) == exhausted
-  }
+  tree.is_valid()
+    and tree.leaf_count() == loser_tree.group_count
+    and tree.winner == exhausted
+    and every camera: Int {
+      tree.head(camera) == exhausted and tree.tail(camera) == exhausted
+    }
 }
 
 // The first cameras have each been read once, and the rest not at all.
@@ -392,4 +397,13 @@ proof fn playing_ahead_keeps_it_poised<S: Owned>(before: Merge<S>, after: Merge<
 
   prove before.tracks(camera, history.taken)
   resuming_lets_it_advance(before, after, camera)
+}
+
+proof fn winner_has_a_slot<S: Owned>(merge: Merge<S>) {
+  require merge.is_poised()
+  claim merge.winner() == exhausted
+    or 0 <= sort_key.slot_of(merge.winner()) < merge.buffers.slots.size
+
+  winner_is_least(merge)
+  head_is_waiting(merge, merge.leader())
 }
