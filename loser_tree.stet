@@ -254,6 +254,7 @@ pub fn LoserTree.resume(edit self, stream: Size, key: K) {
   proved require @is_valid(), @winner != K.exhausted
   proved require stream == @leader() and @tail(stream) == @winner
   claim @can_advance() and @has_new_tail(old self, stream, key)
+  claim LoserTree.play_ahead.calls.size == 1
 
   proof leader_has_the_winner(self)
   @play_ahead(stream, stream, key)
@@ -268,6 +269,7 @@ pub inline fn LoserTree.advance(edit self, stream: Size) -> K {
   claim every other: Int { other == stream or @head(other) == (old self).head(other) }
   claim every other: Int { @tail(other) == (old self).tail(other) }
   claim @head(@riser(stream)) == result and @tail(@riser(stream)) == result
+  claim LoserTree.play_at.calls.size == top_levels
 
   spec before = self
   proof leader_has_the_winner(self)
@@ -276,11 +278,11 @@ pub inline fn LoserTree.advance(edit self, stream: Size) -> K {
   var winner = rising
   spec climbed = climb(@losers, 1, (group_count + group) / 2, rising)
   for level in 1..top_levels + 1 {
-    invariant @losers.size == before.losers.size
+    invariant @losers.size == before.losers.size and LoserTree.play_at.calls.size == level - 1
     invariant climb(@losers, 1, (group_count + group) >> level, winner) == climbed
 
     node = (group_count + group) >> level
-    (winner, @losers[node]) = @losers[node].play(winner)
+    winner = @play_at(node, winner)
   }
 
   @winner = winner
@@ -298,6 +300,7 @@ pub inline fn LoserTree.play_ahead(edit self, stream: Size, rising_stream: Size,
   claim @has_new_tail(old self, rising_stream, key)
   claim if key >= @head(rising_stream) { @is_valid() }
   claim if rising_stream == @leader() { @can_advance() }
+  claim LoserTree.play_at.calls.size == @group_levels
 
   spec before = self
   group = stream >> @group_levels
@@ -312,27 +315,36 @@ inline fn LoserTree.climb_group(edit self, stream: Size, key: K) -> K {
   proved require @losers.size == group_count << @group_levels
   spec climbed = climb(old @losers, group_count, (old @losers.size + stream) / 2, key)
   claim @losers == climbed.0 and result == climbed.1
+  claim LoserTree.play_at.calls.size == @group_levels
 
   var winner = key, node = (@losers.size + stream) >> 1
 
   // Unrolling the levels that thousands of streams need saves a branch on each.
   if @group_levels >= unrolled_levels {
     for level in 0..unrolled_levels {
-      invariant @losers.size == old @losers.size
-      invariant group_count << unrolled_levels <= (2 * node) << level and node < @losers.size
+      invariant @losers.size == old @losers.size and LoserTree.play_at.calls.size == level
+      invariant is_at_height(node, @group_levels - level)
       invariant climb(@losers, group_count, node, winner) == climbed
 
-      (winner, @losers[node]) = @losers[node].play(winner)
+      winner = @play_at(node, winner)
       node >>= 1
     }
   }
 
   while node >= group_count {
+    invariant is_at_height(node, @group_levels - LoserTree.play_at.calls.size)
     invariant node < @losers.size and climb(@losers, group_count, node, winner) == climbed
 
-    (winner, @losers[node]) = @losers[node].play(winner)
+    winner = @play_at(node, winner)
     node >>= 1
   }
 
+  winner
+}
+
+// Plays `key` against a node's loser, and returns the winner. The claims count these calls.
+inline fn LoserTree.play_at(edit self, node: Int, key: K) -> K {
+  (winner, loser) = @losers[node].play(key)
+  @losers[node] = loser
   winner
 }

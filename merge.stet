@@ -98,6 +98,13 @@ pub inline fn Merge.next<S: Source + Owned>(edit self) -> Entry? fails RanBackwa
   claim if @phase is :stopped(problem) { fails RanBackwards(problem) }
   claim if old @phase is :stopped(_) { @phase == old @phase }
 
+  // The tree is built once. After that, one key goes up from a group in each call, and at most two
+  // climb within it: the one that the group was stalled for, and the one that plays ahead.
+  claim if old @phase is not :starting(_) { LoserTree.new never called }
+  claim if succeeds { @phase is not :starting(_) }
+  claim if @phase is :starting(_) { old @phase is :starting(_) }
+  claim LoserTree.advance.calls.size <= 1 and LoserTree.play_ahead.calls.size <= 2
+
   proof if @phase is :short_keys | :long_keys { leader_was_taken(self) }
 
   // Between calls, the tree's winner is the sighting that was returned last. Replacing it now,
@@ -235,6 +242,7 @@ fn Merge.first_key(self, slot: ShortKey) -> SortKey {
 inline fn Merge.advance_short(edit self, camera: Size) -> Size? {
   proved require @phase is :short_keys, @can_advance(camera)
   claim @offers(result) and identical(@buffers, old @buffers)
+  claim LoserTree.advance.calls.size == 1 and LoserTree.play_ahead.calls.size <= 1
 
   spec before = self
   rising = @short_tree.advance(camera)
@@ -264,6 +272,7 @@ fn Merge.resume_and_advance_short<S: Source + Owned>(edit self, camera: Size) ->
   claim if succeeds { @offers(result) } else { @is_valid() }
   claim if fails RanBackwards(problem) { @phase == :stopped(problem) }
   claim if @phase is :stopped(problem) { fails RanBackwards(problem) }
+  claim LoserTree.advance.calls.size <= 1 and LoserTree.play_ahead.calls.size <= 2
 
   proof leader_was_taken(self)
   if @short_tree.winner == short_key.exhausted { return none }
@@ -289,6 +298,7 @@ fn Merge.resume_and_advance_short<S: Source + Owned>(edit self, camera: Size) ->
 inline fn Merge.advance_long(edit self, camera: Size) -> Size? {
   proved require @phase is :long_keys, @can_advance(camera)
   claim @offers(result) and identical(@buffers, old @buffers)
+  claim LoserTree.advance.calls.size == 1 and LoserTree.play_ahead.calls.size <= 1
 
   spec before = self
   rising = @long_tree.advance(camera)
@@ -312,6 +322,7 @@ fn Merge.resume_long<S: Source + Owned>(edit self, camera: Size) {
   claim if succeeds { @phase is :long_keys and @can_advance(camera) } else { @is_valid() }
   claim if fails RanBackwards(problem) { @phase == :stopped(problem) }
   claim if @phase is :stopped(problem) { fails RanBackwards(problem) }
+  claim LoserTree.play_ahead.calls.size <= 1
 
   spec before = self
   key = @read_key_after(@long_tree.winner)

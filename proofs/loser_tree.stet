@@ -257,3 +257,8 @@ proof fn converting_keeps_it_valid(
     short_key.lengthening_keeps_order(format, short.upper[group_count + group], short.queued[group])
   }
 }
+
+// A key that's about to play at `node` has this many matches left in its group.
+spec fn is_at_height(node: Int, matches: Int) -> Bool {
+  0 <= matches < 64 and group_count << matches <= 2 * node < 2 * (group_count << matches)
+}
