@@ -260,3 +260,42 @@ test "a source's own RanBackwards is retried like any other failure" {
   expect merger.next() fails RanBackwards { camera: 9, .. }
   expect merger.next()?.sighting.time == 3
 }
+
+// Makes up its sightings, so that all the memory that a merge of these takes is the merger's.
+type Ticker { left: Size, gap: Int, time: Int = 0 }
+
+Ticker is Source {
+  fn read_batch(edit self, edit batch: [Sighting]) -> Size fails nothing {
+    count = min(batch.size, @left)
+    for edit sighting in batch[..count] {
+      sighting = Sighting { time: @time, photo: 0, species: 0, animals: 0 }
+      @time += @gap
+    }
+
+    @left -= count
+    count
+  }
+}
+
+fn bytes_to_merge(cameras: Size, source: Ticker, batch_size: BatchSize) -> Int {
+  var count = 0
+  bytes = sim.bytes_allocated(() => {
+    count = Merger.new(List.filled(cameras, source), batch_size).count()
+  })
+
+  expect count == cameras * source.left
+  bytes
+}
+
+test "a whole merge takes the same memory, however long its streams are" {
+  (cameras, batch_size) = each((1, 1), (17, 5), (300, 32))
+  gap = each(1, 1 << 54)
+  short = bytes_to_merge(cameras, Ticker { left: 1, gap }, batch_size)
+  expect bytes_to_merge(cameras, Ticker { left: 400, gap }, batch_size) == short
+}
+
+test "four thousand cameras take 2 MB for their buffers, and little else" {
+  (sources, buffers) = (4000 * 24, 4000 * 32 * 16)
+  expect bytes_to_merge(4000, Ticker { left: 3, gap: 1 }, 32)
+    <= sources + buffers + 4000 * 60 + 1024
+}
