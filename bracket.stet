@@ -51,10 +51,7 @@ pub proof fn root_is_least<K: Plain + Ordered>(
   decreases node
   claim winners[root_of(node, first)] <= winners[node]
 
-  if node >= 2 * first {
-    prove is_played(losers, winners, node / 2)
-    root_is_least(losers, winners, first, end, node / 2)
-  }
+  if node >= 2 * first { root_is_least(losers, winners, first, end, node / 2) }
 }
 
 pub proof fn winner_is_a_leaf<K: Plain + Ordered>(
@@ -70,7 +67,6 @@ pub proof fn winner_is_a_leaf<K: Plain + Ordered>(
   claim root_of(winning_leaf(winners, node), first) == root_of(node, first)
 
   if node < end {
-    prove is_played(losers, winners, node)
     winner_is_a_leaf(losers, winners, first, end, 2 * node)
     winner_is_a_leaf(losers, winners, first, end, 2 * node + 1)
   }
@@ -127,23 +123,9 @@ pub proof fn climb_replays<K: Plain + Ordered>(
 
   if node >= 2 * first {
     parent = node / 2
-    prove is_played(losers, winners, parent)
     root_is_least(losers, winners, first, end, parent)
-    prove winners[parent] == winners[node]
     above = losers.with_item_at(parent, max(losers[parent], key))
-    prove every other in first..parent { is_played(above, winners, other) } by {
-      prove is_played(losers, winners, other)
-    }
-
     risen = min(losers[parent], key)
     climb_replays(above, winners, first, parent, parent, risen)
-    between = replayed(winners, first, parent, risen)
-    prove climbed == climb(above, first, parent / 2, risen)
-    prove after == between.with_item_at(node, key)
-    prove every other in first..end { is_played(climbed.0, after, other) } by {
-      prove is_played(losers, winners, other)
-      if other < parent { prove is_played(climbed.0, between, other) }
-      cases other < parent, other == parent
-    }
   }
 }

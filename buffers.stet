@@ -141,11 +141,11 @@ pub fn Buffers.refill<S: Source + Owned>(edit self, stream: Size) -> Size? fails
   claim @history(stream).taken == before.taken and @has_same_streams(old self)
   claim if succeeds { is_next_slot(@history(stream), result) } else { @history(stream) == before }
 
+  // Whatever the source writes, even if it then fails, no other stream's sightings are touched.
   proof buffers_are_apart(self, stream)
   end = (stream + 1) << @offset_bits
   edit batch = @slots[end - @batch_size..end]
   count = @sources[stream].read_batch(edit batch)
-
   if count > batch.size { refuse_count() }
 
   spec after = History { ..before, read: before.read + batch[..count], has_ended: count == 0 }

@@ -146,7 +146,6 @@ pub fn LoserTree.new(keys: [K]) -> LoserTree<K> {
   for node in reverse 1..nodes.size {
     invariant nodes.size == size and every done in node..size { nodes[done] == winners[done] }
 
-    prove node == 0 or winners[node] == min(winners[2 * node], winners[2 * node + 1])
     nodes[node] = play_children(nodes, keys, node).0
   }
 
@@ -161,11 +160,7 @@ pub fn LoserTree.new(keys: [K]) -> LoserTree<K> {
     invariant nodes.size == size and every left in node..size { nodes[left] == winners[left] }
     invariant every done in 1..node { is_played(nodes, winners, done) }
 
-    spec before = nodes
     nodes[node] = play_children(nodes, keys, node).1
-    prove every done in 1..node { is_played(nodes, winners, done) } by {
-      prove is_played(before, winners, done)
-    }
   }
 
   tree = LoserTree {
@@ -205,19 +200,8 @@ pub fn convert(edit long: LoserTree<SortKey>, short: LoserTree<ShortKey>, format
   claim every stream: Int { long.tail(stream) == format.lengthen(short.tail(stream)) }
 
   long.losers.grow_to(short.losers.size, long.winner)
-  for node, key in short.losers {
-    invariant long.losers.size == short.losers.size
-    invariant every done in 0..node { long.losers[done] == format.lengthen(short.losers[done]) }
-
-    long.losers[node] = format.lengthen(key)
-  }
-
-  for group, key in short.queued {
-    invariant every done in 0..group { long.queued[done] == format.lengthen(short.queued[done]) }
-
-    long.queued[group] = format.lengthen(key)
-  }
-
+  for node, key in short.losers { long.losers[node] = format.lengthen(key) }
+  for group, key in short.queued { long.queued[group] = format.lengthen(key) }
   long.group_levels = short.group_levels
   long.winner = format.lengthen(short.winner)
   long.lower = proof_only(short.lower.map(key => format.lengthen(key)))
@@ -238,12 +222,9 @@ pub fn LoserTree.is_stalled(self, stream: Size) -> Bool {
 
   proof {
     leader_has_the_winner(self)
-    winner_is_least(self)
     queued_is_least(self, stream)
     group = stream >> @group_levels
     queued_is_a_tail(@losers, @lower, @group_levels, group)
-    bracket.root_is_least(@losers, @upper, 1, group_count, group_count + group)
-    prove @tail(winning_stream(@lower, group)) == @queued[group]
   }
 
   @queued[stream >> @group_levels] == @winner

@@ -300,15 +300,11 @@ inline fn Merge.advance_long(edit self, camera: Size) -> Size? {
   claim @offers(result) and identical(@buffers, old @buffers)
   claim LoserTree.advance.calls.size == 1 and LoserTree.play_ahead.calls.size <= 1
 
-  spec before = self
   rising = @long_tree.advance(camera)
-  proof advancing_poises_it(before, self, camera)
-  spec advanced = self
   spec riser = @long_tree.riser(camera)
   proof head_is_waiting(self, riser)
   if long_slot(rising) is some(slot) and @buffers.peek_time_after(slot) is some(time) {
     @long_tree.play_ahead(camera, @buffers.stream_of(slot), sort_key.pack(time, slot + 1))
-    proof playing_ahead_keeps_it_poised(advanced, self, riser)
   }
 
   proof winner_has_a_slot(self)

@@ -81,9 +81,6 @@ proof fn ticks_come_first(format: KeyFormat, a: ShortKey, b: ShortKey) {
   spec ticks_b = b >> format.slot_bits
   claim (a < b)
     == (ticks_a < ticks_b or (ticks_a == ticks_b and format.slot_of(a) < format.slot_of(b)))
-
-  prove a == (ticks_a << format.slot_bits) + format.slot_of(a)
-  prove b == (ticks_b << format.slot_bits) + format.slot_of(b)
 }
 
 pub proof fn short_keys_order_as_long_ones_do(format: KeyFormat, a: SortKey, b: SortKey) {
@@ -97,8 +94,6 @@ pub proof fn short_keys_order_as_long_ones_do(format: KeyFormat, a: SortKey, b: 
 pub proof fn sentinel_ends_a_batch(format: KeyFormat, offset_bits: Int) {
   require 0 <= offset_bits <= format.slot_bits
   claim (format.slot_of(exhausted) + 1) % (1 << offset_bits) == 0
-
-  prove format.slot_of(exhausted) + 1 == 1 << format.slot_bits
 }
 
 pub proof fn slot_fits(format: KeyFormat, key: ShortKey, offset_bits: Int) {

@@ -60,7 +60,6 @@ pub proof fn order_makes_a_stable_sort(entries: [Entry], streams: [List<Sighting
   prove every time: Int { at_time(entries, time) == at_time(end_to_end(streams), time) } by {
     first_cameras_agree(entries, streams, streams.size, time)
     prove before_camera(entries, streams.size) == entries
-    prove streams[..streams.size] == streams
   }
 }
 
@@ -81,11 +80,6 @@ proof fn first_cameras_agree(entries: [Entry], streams: [List<Sighting>], count:
   if count > 0 {
     first_cameras_agree(entries, streams, count - 1, time)
     last_camera_comes_last(entries, count - 1, time)
-    prove streams[..count][..count - 1] == streams[..count - 1]
-    prove end_to_end(streams[..count])
-      == end_to_end(streams[..count - 1]) + from_camera(entries, count - 1)
-  } else {
-    prove before_camera(entries, 0).size == 0
   }
 }
 
@@ -114,10 +108,5 @@ pub proof fn has_no_extra_entries(entries: [Entry], streams: [List<Sighting>], c
   decreases count
   claim entries.count(entry => entry.camera < count) <= end_to_end(streams[..count]).size
 
-  if count > 0 {
-    has_no_extra_entries(entries, streams, count - 1)
-    prove streams[..count][..count - 1] == streams[..count - 1]
-    prove entries.count(entry => entry.camera < count)
-      == entries.count(entry => entry.camera < count - 1) + from_camera(entries, count - 1).size
-  }
+  if count > 0 { has_no_extra_entries(entries, streams, count - 1) }
 }

@@ -36,11 +36,6 @@ pub proof fn buffers_are_apart<S: Owned>(buffers: Buffers<S>, stream: Int) {
   }
 }
 
-pub proof fn stream_has_its_slots<S: Owned>(buffers: Buffers<S>, stream: Int, slot: Size) {
-  require buffers.history(stream).start <= slot < buffers.history(stream).end
-  claim buffers.stream_of(slot) == stream and slot < buffers.slots.size
-}
-
 pub proof fn next_slot_has_next_sighting<S: Owned>(buffers: Buffers<S>, stream: Int, slot: Size) {
   spec history = buffers.history(stream)
 
@@ -49,6 +44,4 @@ pub proof fn next_slot_has_next_sighting<S: Owned>(buffers: Buffers<S>, stream: 
   claim buffers.stream_of(slot) == stream
     and history.start <= slot < history.end <= buffers.slots.size
   claim buffers.slots[slot] == history.read[history.taken]
-
-  stream_has_its_slots(buffers, stream, slot)
 }

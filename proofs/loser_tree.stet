@@ -107,8 +107,6 @@ proof fn leader_has_the_winner<K: TreeKey>(tree: LoserTree<K>) {
   claim tree.leader() >> tree.group_levels == tree.leading_group()
   claim tree.upper[group_count + tree.leading_group()] == tree.winner
   claim tree.head(tree.leader()) == tree.winner
-
-  bracket.winner_is_a_leaf(tree.losers, tree.upper, 1, group_count, 1)
 }
 
 // The winner is the smallest of the streams' heads.
@@ -136,11 +134,6 @@ proof fn starts_valid<K: TreeKey>(tree: LoserTree<K>) {
 
   claim tree.is_valid()
   claim every stream: Int { tree.head(stream) == tree.tail(stream) }
-
-  prove are_played(tree.losers, tree.lower, group_count, size)
-  prove every node in 1..group_count { is_played(tree.losers, tree.upper, node) } by {
-    prove is_played(tree.losers, tree.lower, node)
-  }
 
   prove every group in 0..group_count {
     0 <= tree.risers[group] < size
@@ -177,13 +170,6 @@ proof fn advance_keeps_it_valid<K: TreeKey>(before: LoserTree<K>, after: LoserTr
   leader_has_the_winner(before)
   queued_is_a_tail(before.losers, before.lower, before.group_levels, group)
   bracket.climb_replays(before.losers, before.upper, 1, group_count, group_count + group, rising)
-  prove every node in group_count..after.losers.size {
-    is_played(after.losers, after.lower, node)
-  } by {
-    prove is_played(before.losers, before.lower, node)
-  }
-
-  prove after.is_played()
 }
 
 proof fn playing_ahead_keeps_it_valid<K: TreeKey>(
@@ -212,12 +198,8 @@ proof fn playing_ahead_keeps_it_valid<K: TreeKey>(
   group_of_leaf(size, before.group_levels, stream)
   queued_is_least(before, stream)
   bracket.climb_replays(before.losers, before.lower, group_count, size, size + stream, key)
-  prove every node in 1..group_count { is_played(after.losers, after.upper, node) } by {
-    prove is_played(before.losers, before.upper, node)
-  }
 
   prove after.is_played()
-  prove every other: Int { other == stream or after.tail(other) == before.tail(other) }
   queued_is_a_tail(after.losers, after.lower, after.group_levels, group)
   queued_is_least(before, winning_stream(after.lower, group))
 }
@@ -244,12 +226,10 @@ proof fn converting_keeps_it_valid(
   prove every node in group_count..long.losers.size {
     is_played(long.losers, long.lower, node)
   } by {
-    prove is_played(short.losers, short.lower, node)
     short_key.lengthening_keeps_order(format, short.lower[2 * node], short.lower[2 * node + 1])
   }
 
   prove every node in 1..group_count { is_played(long.losers, long.upper, node) } by {
-    prove is_played(short.losers, short.upper, node)
     short_key.lengthening_keeps_order(format, short.upper[2 * node], short.upper[2 * node + 1])
   }
 

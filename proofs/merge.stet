@@ -156,8 +156,6 @@ spec fn Merge.has_only_read_since<S: Source + Owned>(self, before: Merge<S>) -> 
 proof fn slots_fit<S: Owned>(all: Buffers<S>, levels: Int) {
   require 0 <= levels, all.stream_count() <= 1 << levels
   claim all.slots.size <= 1 << (levels + all.offset_bits)
-
-  shift_of_sum(levels, all.offset_bits)
 }
 
 proof fn key_is_its_cameras<S: Owned>(all: Buffers<S>, camera: Int, index: Int) {
@@ -174,8 +172,6 @@ proof fn key_is_its_cameras<S: Owned>(all: Buffers<S>, camera: Int, index: Int) 
       and sort_key.slot_of(i128(key)) == slot
       and sort_key.time_of(i128(key)) == history.time_at(index)
   }
-
-  if not history.has_ended { buffers.stream_has_its_slots(all, camera, Size(slot)) }
 }
 
 proof fn first_key_is_at_zero<S: Owned>(merge: Merge<S>, slots: [ShortKey], camera: Int) {
@@ -187,10 +183,6 @@ proof fn first_key_is_at_zero<S: Owned>(merge: Merge<S>, slots: [ShortKey], came
     or (slots[camera] < merge.buffers.slots.size
       and merge.buffers.slots[Int(slots[camera])].time == history.time_at(0)
       and sort_key.slot_of(merge.first_key(slots[camera])) == slots[camera])
-
-  if slots[camera] != short_key.exhausted {
-    buffers.next_slot_has_next_sighting(merge.buffers, camera, Size(slots[camera]))
-  }
 }
 
 proof fn starts_poised<S: Owned>(merge: Merge<S>, slots: [ShortKey]) {
@@ -200,10 +192,6 @@ proof fn starts_poised<S: Owned>(merge: Merge<S>, slots: [ShortKey]) {
   require every camera: Int { merge.head(camera) == key_at(merge.history(camera), 0) }
   require every camera: Int { merge.tail(camera) == merge.head(camera) }
   claim merge.is_poised()
-
-  prove every camera in 0..slots.size { is_known(merge.history(camera), 0) } by {
-    first_key_is_at_zero(merge, slots, camera)
-  }
 }
 
 proof fn winner_is_least<S: Owned>(merge: Merge<S>) {
@@ -229,12 +217,6 @@ proof fn any_sighting_beats_the_sentinel<S: Owned>(merge: Merge<S>) {
   }
 
   winner_is_least(merge)
-  prove every camera: Int {
-    merge.winner() != exhausted or merge.history(camera).is_finished()
-  } by {
-    prove merge.tracks(camera, merge.history(camera).taken)
-    key_is_its_cameras(merge.buffers, camera, merge.history(camera).taken)
-  }
 }
 
 proof fn head_is_waiting<S: Owned>(merge: Merge<S>, camera: Int) {
@@ -254,7 +236,6 @@ proof fn head_is_waiting<S: Owned>(merge: Merge<S>, camera: Int) {
       and merge.buffers.is_waiting(Size(slot))
   }
 
-  prove merge.tracks(camera, history.taken)
   key_is_its_cameras(merge.buffers, camera, history.taken)
 }
 
@@ -278,7 +259,6 @@ proof fn winner_is_earliest<S: Owned>(merge: Merge<S>) {
     other == leader or merge.is_later(other, history.time_at(history.taken), leader)
   } by {
     prove merge.tracks(other, merge.history(other).taken)
-    key_is_its_cameras(merge.buffers, other, merge.history(other).taken)
   }
 }
 
@@ -356,12 +336,6 @@ proof fn resuming_lets_it_advance<S: Owned>(before: Merge<S>, after: Merge<S>, c
   }
 
   claim after.tracks_all_but(camera)
-
-  prove every other: Int {
-    other == camera or after.tracks(other, after.history(other).taken)
-  } by {
-    prove before.tracks(other, before.history(other).taken)
-  }
 }
 
 proof fn advancing_poises_it<S: Owned>(before: Merge<S>, after: Merge<S>, camera: Int) {
@@ -375,8 +349,6 @@ proof fn advancing_poises_it<S: Owned>(before: Merge<S>, after: Merge<S>, camera
   }
 
   claim after.is_poised()
-
-  resuming_lets_it_advance(before, after, camera)
 }
 
 proof fn playing_ahead_keeps_it_poised<S: Owned>(before: Merge<S>, after: Merge<S>, camera: Int) {
@@ -394,9 +366,6 @@ proof fn playing_ahead_keeps_it_poised<S: Owned>(before: Merge<S>, after: Merge<
   require Int.min_value() <= camera <= Int.max_value()
 
   claim after.is_poised()
-
-  prove before.tracks(camera, history.taken)
-  resuming_lets_it_advance(before, after, camera)
 }
 
 proof fn winner_has_a_slot<S: Owned>(merge: Merge<S>) {
