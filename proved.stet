@@ -1,4 +1,6 @@
-// A generic function's claims are only proved for the types that it's used with, so this uses them.
+// Claims about a whole merge, on functions that use a Merger as a caller would. A generic
+// function's claims are only proved for the types that it's used with, so these also choose the
+// sources.
 
 import ./buffers
 import ./stable_sort { end_to_end, is_stable_sort, runs_forwards }
@@ -27,42 +29,57 @@ pub fn merge_lists(streams: List<List<Sighting>>, batch_size: BatchSize) -> List
   entries
 }
 
-// Proofs know nothing of a port's answers. So this source may write anything to its batch, report
-// any count, or fail at any point, and what's proved for it doesn't depend on how a source behaves.
-pub port Cameras {
-  read_batch(camera: Int, edit batch: [Sighting]) -> Size?
+// Proofs know nothing of a port's answers, so this may write anything and give any count, or none.
+pub port Radio {
+  receive(edit batch: [Sighting]) -> Size?
 }
 
-pub data AnySource { camera: Int }
-pub data ReadFailed {}
+pub data NoSignal {}
 
-pub AnySource is Source {
-  fn read_batch(edit self, edit batch: [Sighting]) -> Size fails ReadFailed {
-    Cameras.read_batch(@camera, edit batch) else fail ReadFailed {}
+// Delivers any stream in batches of any size. It may fail at any read, and leave any junk behind.
+type PatchySource { source: ListSource }
+
+PatchySource is Source {
+  fn read_batch(edit self, edit batch: [Sighting]) -> Size fails NoSignal {
+    limit = Radio.receive(edit batch) else fail NoSignal {}
+    size = min(max(limit, 1), batch.size)
+    @source.read_batch(edit batch[..size])
   }
+
+  spec fn unread_sightings(self) -> List<Sighting>? { @source.unread_sightings() }
 }
 
-// However reads fail or cut the streams into batches, retrying gives the stable sort.
-pub fn merge_anything(edit merger: Merger<AnySource>) -> List<Entry> fails RanBackwards {
-  proved require merger.entries().is_empty()
-  claim if succeeds {
-    merger.has_read_everything() and is_stable_sort(result, end_to_end(merger.streams()))
-  }
+// Short batches and failed reads make no difference to a caller who tries again.
+pub fn merge_patchy(streams: List<List<Sighting>>, batch_size: BatchSize) -> List<Entry>
+    fails RanBackwards {
+  claim fails == any stream in streams { not runs_forwards(stream) }
+  claim if succeeds { is_stable_sort(result, end_to_end(streams)) }
 
-  claim fails == any stream in merger.streams() { not runs_forwards(stream) }
-
-  var entries = List<Entry>()
+  sources = streams.map(stream => PatchySource { source: ListSource.new(stream) })
+  var merger = Merger.new(sources, batch_size), entries = List<Entry>()
   loop {
-    invariant entries == merger.entries()
+    invariant entries == merger.entries() and merger.streams().size == streams.size
+    invariant every camera, stream in streams { merger.whole_stream(camera) == stream }
 
-    next = merger.next() catch ReadFailed(_) { continue }
+    next = merger.next() catch NoSignal(_) { continue }
     entries.push(next else break)
   }
 
+  prove merger.streams() == streams
   entries
 }
 
-pub fn next_of_anything(edit merger: Merger<AnySource>) -> Entry? fails RanBackwards | ReadFailed {
+// This one needn't even have a stream in mind, or report a count that fits its batch.
+pub data AnySource {}
+
+pub AnySource is Source {
+  fn read_batch(edit self, edit batch: [Sighting]) -> Size fails NoSignal {
+    Radio.receive(edit batch) else fail NoSignal {}
+  }
+}
+
+// Using `next` here also has its own claims proved for whatever a source does.
+pub fn next_of_anything(edit merger: Merger<AnySource>) -> Entry? fails RanBackwards | NoSignal {
   claim never panics except [buffers.refuse_count]
   claim terminates
 
