@@ -27,7 +27,7 @@ time 30: camera 0
 | Name | What it is |
 |-|-|
 | `Sighting` | A `time`, which is any Int in a unit that all the cameras share, with a `photo` number, a `species` and a count of `animals`. |
-| `Source` | The trait for one camera's stream. Its `read_batch` writes to the start of a slice and returns how many sightings it wrote. A short batch is fine, and 0 ends the stream. |
+| `Source` | The trait for one camera's stream. Its `read_batch` writes to the start of a slice and returns how many sightings it wrote. A short batch is fine, and 0 ends the stream. Its `unread_sightings` is optional, and only for proofs. |
 | `ListSource` | A source for sightings that are already in memory. |
 | `Merger.new(sources, batch_size = 32)` | An iterator over the timeline. Use `for`, `list()`, or `next()` if you want to carry on after a source fails. |
 | `Entry` | A `sighting` and its `camera`, which is its source's position in `sources`. |
@@ -55,12 +55,34 @@ That merges 20 million evenly spread sightings and checks each entry, in about 0
 The buffers take 16 bytes × cameras × batch size, with the batch size rounded up to a power of two. That's 2 MB for 4,000 cameras at the default. The rest of the merger takes about 1 KB and under 60 bytes a camera, not counting your sources. Larger batches mean fewer reads but more cache misses: the second benchmark takes about a quarter longer with batches of 256.
 
 ## What's proved, and what isn't
-**Proved,** for every time and every place in the buffers:
-- Comparing two 128-bit keys orders them by time and then by place, and a key gives back the time and place that went into it.
-- A 64-bit key is made just when the time is in its range. It stands for the same time and place as the 128-bit key, and compares the same way. This assumes that the place fits in the bits that the merger set aside, which is checked for every key.
-- At both widths, the key of an ended stream loses to every real sighting, even one at the largest time.
-- In a single match, at either width, the smaller key wins and the larger one loses.
+**Proved,** for any number of cameras, any batch size and any times, through the tree, the buffers, both widths of key and the change from one to the other:
+- Merging `ListSource`s gives exactly the stable sort of the streams laid end to end. So each sighting comes out once, unchanged and with its own camera.
+- That merge fails if a stream runs backwards, and only then. It always comes to an end.
+- Short batches, failed reads and junk left in a batch change neither the timeline nor whether it fails, for a caller who tries again.
 
-**Only tested:** the tree as a whole, the buffers and the merger, including that places are numbered in camera order, and the change from one width of key to the other. So it's tests that show that every sighting comes out once, that the timeline matches a stable sort, that a backwards stream is reported, that a failed read loses nothing, that a source isn't read early, and that nothing is allocated after the first entry. They compare the merger with a stable sort, and call by call with a plain merger. They use generated streams with ties, empty cameras, extreme times, short batches and failing sources, as well as the full twenty million.
+**Proved whatever a source does,** about the sightings that it has delivered:
+- The entries so far are in order, and are the start of each camera's stream and nothing else. That holds after a failure too.
+- The timeline only ends once every source has ended, and then it's the stable sort and no stream ran backwards.
+- The merger's `RanBackwards` has the camera, photo and times of that camera's first step back, and every later call fails with it too.
+- A source is only read when its buffer is empty, and never after its end.
+- If the source's reads return, so does `next()`. It only panics if a source reports more sightings than its batch holds.
+- The sentinel is never replaced, each slot fits in a short key, and slots are in camera order.
+- Once the tree is built, a call of `next()` makes at most one climb above the groups and two within one. Each climb plays one match for each of its levels.
 
-**Checked at run time:** each sighting's time against the one before it. The program panics if a batch size is below 1, if the buffers can't fit in memory, or if a source reports more sightings than its batch holds. Nothing can tell if a source reports sightings that it didn't write.
+The first list is in proved.stet, and most of the second is on `Merger` in timeline.stet. stable_sort.stet says what a stable sort is.
+
+**Where the proofs stop:**
+- They cover a loop that calls `next()`. Stet's own `for` and `list()` are only tested.
+- They say nothing of `Merger.new` panicking, or of running out of memory.
+- For a source of your own, what it "has delivered" is what `Buffers.refill` notes down after each read. To tie that to your data, give the source an `unread_sightings`, as `ListSource` does, and `stet prove` holds your `read_batch` to it.
+- Stet proves generic code for each type that it's used with. So a program that imports this proves some of the merger's claims again for its own sources, which takes about 15 s the first time.
+
+**Only tested:**
+- That a key plays exactly one match for each level over a whole run. The test counts them in the tree alone, for up to 4,097 streams. That a match compiles to one comparison isn't checked at all.
+- That memory doesn't depend on the streams' length, and that nothing is allocated after the first entry.
+- That twenty million sightings merge in seconds.
+- That a source's failure reaches the caller, and in just which call each read and each failure comes. The merger is compared call by call with a plain one, on generated streams of up to 70 cameras, and on a few merges of 2,049 to 4,097.
+
+Other tests compare the timeline with std's own stable sort, which checks the proofs' definition of one.
+
+**Checked at run time:** each sighting's time against the one before it. The program panics if a batch size is below 1, if the buffers can't fit in memory, or if a source reports more sightings than its batch holds. Without `unread_sightings`, nothing can tell if a source reports sightings that it didn't write.
