@@ -75,7 +75,7 @@ The first list is in proved.stet, and most of the second is on `Merger` in timel
 - They cover a loop that calls `next()`. Stet's own `for` and `list()` are only tested.
 - They say nothing of `Merger.new` panicking, or of running out of memory.
 - For a source of your own, what it "has delivered" is what `Buffers.refill` notes down after each read. To tie that to your data, give the source an `unread_sightings`, as `ListSource` does, and `stet prove` holds your `read_batch` to it.
-- Stet proves generic code for each type that it's used with. So a program that imports this proves some of the merger's claims again for its own sources, which takes about 15 s the first time.
+- Stet proves generic code for each type that it's used with. So a program that imports this proves some of the merger's claims again for its own sources, which takes 15 to 30 s the first time.
 
 **Only tested:**
 - That a key plays exactly one match for each level over a whole run. The test counts them in the tree alone, for up to 4,097 streams. That a match compiles to one comparison isn't checked at all.
