@@ -12,6 +12,7 @@ pub fn merge_lists(streams: List<List<Sighting>>, batch_size: BatchSize) -> List
   claim fails == any stream in streams { not runs_forwards(stream) }
   claim if succeeds { is_stable_sort(result, end_to_end(streams)) }
   claim terminates
+  claim never panics except [buffers.Buffers.new]
 
   var merger = Merger.new(streams.map(stream => ListSource.new(stream)), batch_size)
   var entries = List<Entry>()
@@ -49,11 +50,13 @@ PatchySource is Source {
   spec fn unread_sightings(self) -> List<Sighting>? { @source.unread_sightings() }
 }
 
-// Short batches and failed reads make no difference to a caller who tries again.
+// Short batches and failed reads make no difference to a caller who tries again. Any source whose
+// counts fit its batches behaves as some PatchySource does, so none of those causes a panic.
 pub fn merge_patchy(streams: List<List<Sighting>>, batch_size: BatchSize) -> List<Entry>
     fails RanBackwards {
   claim fails == any stream in streams { not runs_forwards(stream) }
   claim if succeeds { is_stable_sort(result, end_to_end(streams)) }
+  claim never panics except [buffers.Buffers.new]
 
   sources = streams.map(stream => PatchySource { source: ListSource.new(stream) })
   var merger = Merger.new(sources, batch_size), entries = List<Entry>()
