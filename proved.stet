@@ -81,6 +81,18 @@ pub AnySource is Source {
   }
 }
 
+// The merges above may panic while they make their buffers. This says that they don't, unless the
+// buffers would be far larger than any machine's memory.
+pub fn merger_of_anything(
+  take sources: List<AnySource>,
+  batch_size: BatchSize,
+) -> Merger<AnySource> {
+  require i128(sources.size) * batch_size <= 1 << 55
+  claim never panics
+
+  Merger.new(sources, batch_size)
+}
+
 // Using `next` here also has its own claims proved for whatever a source does.
 pub fn next_of_anything(edit merger: Merger<AnySource>) -> Entry? fails RanBackwards | NoSignal {
   claim never panics except [buffers.refuse_count]
