@@ -2,7 +2,7 @@
 // function's claims are only proved for the types that it's used with, so these also choose the
 // sources.
 
-import ./buffers
+import ./buffers { Buffers }
 import ./stable_sort { end_to_end, is_stable_sort, runs_forwards }
 import ./timeline { BatchSize, Entry, ListSource, Merger, RanBackwards, Sighting, Source }
 
@@ -12,7 +12,7 @@ pub fn merge_lists(streams: List<List<Sighting>>, batch_size: BatchSize) -> List
   claim fails == any stream in streams { not runs_forwards(stream) }
   claim if succeeds { is_stable_sort(result, end_to_end(streams)) }
   claim terminates
-  claim never panics except [buffers.Buffers.new]
+  claim never panics except [Buffers.new]
 
   var merger = Merger.new(streams.map(stream => ListSource.new(stream)), batch_size)
   var entries = List<Entry>()
@@ -56,7 +56,7 @@ pub fn merge_patchy(streams: List<List<Sighting>>, batch_size: BatchSize) -> Lis
     fails RanBackwards {
   claim fails == any stream in streams { not runs_forwards(stream) }
   claim if succeeds { is_stable_sort(result, end_to_end(streams)) }
-  claim never panics except [buffers.Buffers.new]
+  claim never panics except [Buffers.new]
 
   sources = streams.map(stream => PatchySource { source: ListSource.new(stream) })
   var merger = Merger.new(sources, batch_size), entries = List<Entry>()
@@ -99,4 +99,24 @@ pub fn next_of_anything(edit merger: Merger<AnySource>) -> Entry? fails RanBackw
   claim terminates
 
   merger.next()
+}
+
+// The merger's claims know of a source only by the history that `refill` keeps. This says that a
+// refill reads just once, and that the history has what the source really answered.
+pub fn refill_from_anything(edit all: Buffers<AnySource>, stream: Size) -> Size? fails NoSignal {
+  spec before = (old all).history(stream)
+  proved require before.taken == before.read.size and not before.has_ended
+  claim Radio.receive.calls.size == 1
+  claim fails == (Radio.receive returned none)
+  claim if succeeds {
+    every Radio.receive(batch) returned answer {
+      after = all.history(stream)
+      answer is some(count)
+        and count <= batch.size
+        and after.read == before.read + batch[..count]
+        and after.has_ended == (count == 0)
+    }
+  }
+
+  all.refill(stream)
 }
