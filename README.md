@@ -33,7 +33,9 @@ time 30: camera 0
 | `Entry` | A `sighting` and its `camera`, which is its source's position in `sources`. |
 | `RanBackwards` | The failure for a stream whose time goes down. It has the camera, the photo and both times. Equal times are fine. |
 
-If a source fails, `next()` passes its failure on and loses nothing, and calling it again retries that source. If a camera runs backwards, the timeline stops just after that camera's last good sighting, and every later call fails too. Entries that came out before then are in order, but they aren't the whole timeline.
+If a source fails, `next()` passes its failure on and loses nothing, and calling it again retries that source. The failure is passed on unchanged, so put the camera's name in it if you'll need that. If a camera runs backwards, the timeline stops just after that camera's last good sighting, and every later call fails too. Entries that came out before then are in order, but they aren't the whole timeline.
+
+If a source reads from another merger, catch that merger's `RanBackwards` and fail with a type of your own. Otherwise it looks like the outer merger's, but has the inner one's camera number.
 
 demo/main.stet shows how to write a source, and what a camera with a reset clock looks like:
 
@@ -59,12 +61,13 @@ The buffers take 16 bytes × cameras × batch size, with the batch size rounded 
 - Merging `ListSource`s gives exactly the stable sort of the streams laid end to end. So each sighting comes out once, unchanged and with its own camera.
 - That merge fails if a stream runs backwards, and only then. It always comes to an end.
 - Short batches, failed reads and junk left in a batch change neither the timeline nor whether it fails, for a caller who tries again.
+- Neither kind of merge panics, as long as cameras × batch size is at most 2^55.
 
 **Proved whatever a source does,** about the sightings that it has delivered:
 - The entries so far are in order, and are the start of each camera's stream and nothing else. That holds after a failure too.
 - The timeline only ends once every source has ended, and then it's the stable sort and no stream ran backwards.
 - The merger's `RanBackwards` has the camera, photo and times of that camera's first step back, and every later call fails with it too.
-- A source is only read when its buffer is empty, and never after its end.
+- A buffer is only refilled when it's empty, and never after its source's end. A refill reads once, and fails just when that read does.
 - If the source's reads return, so does `next()`. It only panics if a source reports more sightings than its batch holds.
 - The sentinel is never replaced, each slot fits in a short key, and slots are in camera order.
 - Once the tree is built, a call of `next()` makes at most one climb above the groups and two within one. Each climb plays one match for each of its levels.
@@ -73,16 +76,16 @@ The first list is in proved.stet, and most of the second is on `Merger` in timel
 
 **Where the proofs stop:**
 - They cover a loop that calls `next()`. Stet's own `for` and `list()` are only tested.
-- They say nothing of `Merger.new` panicking, or of running out of memory.
-- For a source of your own, what it "has delivered" is what `Buffers.refill` notes down after each read. To tie that to your data, give the source an `unread_sightings`, as `ListSource` does, and `stet prove` holds your `read_batch` to it.
+- They say nothing of running out of memory.
+- For a source of your own, what it "has delivered" is what it wrote to the batch and counted, when its buffer was refilled. To tie that to your data, give the source an `unread_sightings`, as `ListSource` does, and `stet prove` holds your `read_batch` to it.
 - Stet proves generic code for each type that it's used with. So a program that imports this proves some of the merger's claims again for its own sources, which takes 15 to 30 s the first time.
 
 **Only tested:**
 - That a key plays exactly one match for each level over a whole run. The test counts them in the tree alone, for up to 4,097 streams. That a match compiles to one comparison isn't checked at all.
 - That memory doesn't depend on the streams' length, and that nothing is allocated after the first entry.
 - That twenty million sightings merge in seconds.
-- That a source's failure reaches the caller, and in just which call each read and each failure comes. The merger is compared call by call with a plain one, on generated streams of up to 70 cameras, and on a few merges of 2,049 to 4,097.
+- That a source is only read to refill its buffer, that its failure reaches the caller, and in just which call each read and each failure comes. The merger is compared call by call with a plain one, on generated streams of up to 70 cameras, and on a few merges of 2,049 to 4,097.
 
 Other tests compare the timeline with std's own stable sort, which checks the proofs' definition of one.
 
-**Checked at run time:** each sighting's time against the one before it. The program panics if a batch size is below 1, if the buffers can't fit in memory, or if a source reports more sightings than its batch holds. Without `unread_sightings`, nothing can tell if a source reports sightings that it didn't write.
+**Checked at run time:** each sighting's time against the one before it. The program panics if a batch size is below 1, or if a source reports more sightings than its batch holds. It stops if the buffers can't fit in memory. Without `unread_sightings`, nothing can tell if a source reports sightings that it didn't write, and the timeline may then repeat earlier ones with no error.
