@@ -1,18 +1,21 @@
 # Notes
 
 ## Open questions
-- SPEC.md doesn't say whether the merge should go on without a camera that runs backwards. It stops, since carrying on would give a timeline that lacks sightings.
-- Should a source's failure say which camera it came from? It's passed on unchanged. So if one merger feeds another, the inner one's `RanBackwards` looks like the outer one's, and can name a camera that did nothing wrong. Wrapping each failure with its camera would settle that, but would change every caller's `catch`.
-- Should the merger look for a source that counts sightings that it didn't write? It trusts the count, so such a source can repeat earlier sightings with no error. Marking each batch before a read would catch it, but would cost a write for each slot, and set aside one value that no sighting could then have.
+None.
 
 ## Rules that must always hold
-1. No sighting is lost, repeated or credited to another camera, even when a stream is empty or a time is the largest possible.
-2. The timeline is what a stable sort of the streams would give, laid end to end in camera order. How the streams are cut into batches makes no difference.
-3. A stream that runs backwards in time is reported as an error, and never gives a timeline that's out of order or that seems complete.
-4. Memory depends only on the number of streams and the batch size, however long the streams are.
-5. Each sighting costs one comparison for each level of the tree, so twenty million merge in seconds.
+1. No sighting is lost, repeated or credited to another camera, even when a stream is empty or a time is the largest possible. In a salvage, every sighting delivered reaches the caller exactly once, as an entry or as set aside, and in its stream's order.
+2. The timeline is what a stable sort of the streams would give, laid end to end in camera order. In a salvage, it's the stable sort of the kept sightings by corrected time. How the streams are cut into batches makes no difference.
+3. A stream that runs backwards in time never gives a timeline that's out of order or that seems complete. The ordinary merge stops with an error. A salvage sets sightings aside, and is only called whole once it has ended with nothing set aside and no camera given up on.
+4. Memory depends only on the batch size and the numbers of streams and corrections, however long the streams are and however much is set aside.
+5. Each sighting costs one comparison for each level of the tree, so twenty million merge in seconds, or are salvaged in seconds.
 
 ## Other rules
-- Making a merger reads nothing. The first entry needs a batch from every camera, and after that a source is read only when its buffer is empty and another entry is asked for.
-- A source that has ended is never read again.
-- A merge of no cameras is an empty timeline.
+- Making a merger or a salvage reads nothing. The first result needs a batch from every camera, and after that a source is read only when its buffer is empty and another result is asked for.
+- A source that has ended, or that was given up on, is never read again.
+- A merge of no cameras is an empty timeline, and a salvage of none is whole once it has ended.
+- A sighting that's set aside comes straight after its camera's previous sighting. If its camera has had none kept, it comes where an entry at the smallest time would.
+- A salvage has ended once `next()` has returned none, and not as soon as its last sighting is out.
+- A step back isn't a failed read, so the ordinary merge names no failed camera for its own `RanBackwards`.
+- Once a camera has been given up on, no camera is named as failed until another read fails. So giving up twice in a row is refused.
+- If several corrections are wrong, the first in the caller's list is reported. Of two for one camera and position, the later is the wrong one.
