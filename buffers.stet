@@ -16,6 +16,9 @@ pub type Buffers<S: Owned> {
   batch_size: BatchSize,
   pub readonly offset_bits: OffsetBits,
   last_offset: Int,
+
+  // The stream that was read last, if that read failed.
+  pub readonly failed_stream: Size? = none,
   histories: ProofOnly<List<History>>,
 }
   claim @last_offset == (1 << @offset_bits) - 1 and @batch_size <= 1 << @offset_bits
@@ -145,7 +148,9 @@ pub fn Buffers.refill<S: Source + Owned>(edit self, stream: Size) -> Size? fails
   proof buffers_are_apart(self, stream)
   end = (stream + 1) << @offset_bits
   edit batch = @slots[end - @batch_size..end]
+  @failed_stream = stream
   count = @sources[stream].read_batch(edit batch)
+  @failed_stream = none
   if count > batch.size { refuse_count() }
 
   spec after = History { ..before, read: before.read + batch[..count], has_ended: count == 0 }

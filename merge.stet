@@ -69,6 +69,9 @@ pub fn Merge.new<S: Source + Owned>(take sources: List<S>, batch_size: BatchSize
   }
 }
 
+// The call after a failed read begins by trying that read again, so this is never out of date.
+pub fn Merge.failed_camera(self) -> Size? { @buffers.failed_stream }
+
 pub inline fn Merge.next<S: Source + Owned>(edit self) -> Entry? fails RanBackwards | S.Failure {
   proved require @is_valid()
   claim @is_valid() and @camera_count() == (old self).camera_count()

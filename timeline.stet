@@ -126,6 +126,10 @@ pub fn Merger.new(take sources: List<S>, batch_size: BatchSize = default_batch_s
   Merger { merge: Merge.new(sources, batch_size), given: proof_only([]) }
 }
 
+// The camera whose read made the latest call of `next` fail, if any did. A step back isn't a
+// failed read, so this is none after the merger's own RanBackwards.
+pub fn Merger.failed_camera(self) -> Int? { @merge.failed_camera() }
+
 pub Merger<S: Source + Owned> is Iterator {
   // Returns the earliest sighting that's left, or none at the end. Of sightings at the same time,
   // the lower camera's come first, and one camera's keep their order.

@@ -217,6 +217,29 @@ test "a source's failure reaches the caller, at the start or partway through" {
   expect merger.next() is none
 }
 
+test "the camera whose read failed is named until the next call" {
+  streams = streams_at([[1], [2, 0]])
+  var merger = Merger.new([
+    PatchySource { source: ListSource.new(streams[0]), script: [] },
+    PatchySource {
+      source: ListSource.new(streams[1]),
+      script: [:lose_signal, :short(1), :lose_signal],
+    },
+  ])
+
+  expect merger.failed_camera() is none
+  expect merger.next() fails NoSignal {}
+  expect merger.failed_camera() == 1
+  for time in [1, 2] {
+    expect merger.next()?.sighting.time == time and merger.failed_camera() is none
+  }
+
+  expect merger.next() fails NoSignal {}
+  expect merger.failed_camera() == 1
+  expect merger.next() fails RanBackwards { camera: 1, .. }
+  expect merger.failed_camera() is none
+}
+
 test "nothing is allocated after the first entry" {
   var merger = merger_of(streams_at(List.filled(9, List.filled_by(300, at => at))), 4)
   var count = Int(merger.next() is not none)
@@ -258,6 +281,7 @@ test "a source's own RanBackwards is retried like any other failure" {
   var merger = Merger.new([Picky {}])
   expect merger.next()?.sighting.time == 1
   expect merger.next() fails RanBackwards { camera: 9, .. }
+  expect merger.failed_camera() == 0
   expect merger.next()?.sighting.time == 3
 }
 

@@ -84,6 +84,7 @@ fn expect_same_answers(times: List<List<Int>>, batch_size: BatchSize) {
   while final_answers < 3 {
     expected = answer_of(() => plain_next(edit plain, batch_size))
     expect answer_of(() => merger.next()) == expected
+    expect merger.failed_camera() == if expected is :reading(read) { read.camera } else { none }
     if expected is :ended | :backwards(_) { final_answers += 1 }
   }
 }
