@@ -3,6 +3,8 @@
 pub module
 
 import ./merge { Merge }
+import ./salvage
+import ./sieve
 import ./stable_sort {
   end_to_end, entries_for, from_camera, is_in_order, is_stable_sort, runs_forwards,
 }
@@ -176,3 +178,10 @@ pub Merger<S: Source + Owned> is Iterator {
     next
   }
 }
+
+// The second kind of merge, which carries on past bad clocks, and what it hands out.
+pub type Salvage<S: Source + Owned> = salvage.Salvage<S>
+pub type Finding = sieve.Finding
+pub type SalvagedEntry = sieve.SalvagedEntry
+pub type SetAside = sieve.SetAside
+pub type SetAsideReason = sieve.SetAsideReason

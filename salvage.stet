@@ -1,0 +1,77 @@
+// A merge that gets all that's usable from a survey, and hands the rest over as set aside.
+//
+// Every sighting goes through the tree, whether or not it will be kept, and waits in its camera's
+// buffer until it wins. So what's set aside needs no queue, and keeps its place in its stream.
+
+import ./buffers { Buffers }
+import ./loser_tree { LoserTree }
+import ./sieve { Finding, Sieve }
+import ./sort_key { SortKey, exhausted }
+import ./timeline { BatchSize, Entry, Source, default_batch_size }
+
+// An iterator over a survey's findings. It's unique, since a copy would give them again.
+pub unique type Salvage<S: Source + Owned> {
+  buffers: Buffers<S>,
+  sieves: List<Sieve>,
+  phase: Phase,
+  tree: LoserTree<SortKey>,
+}
+
+// The tree is built once there's a first key for each camera.
+type Phase = starting(List<SortKey>) | running
+
+// Takes one source for each camera, in camera order. Nothing is read until a finding is asked for.
+pub fn Salvage.new(
+  take sources: List<S>,
+  batch_size: BatchSize = default_batch_size,
+) -> Salvage<S> {
+  sieves = List.filled_by(sources.size, camera => Sieve.new(camera))
+  Salvage {
+    buffers: Buffers.new(sources, batch_size),
+    sieves,
+    phase: :starting([]),
+    tree: LoserTree<SortKey>.empty(),
+  }
+}
+
+pub Salvage<S: Source + Owned> is Iterator {
+  // Returns the next entry or sighting that's set aside, or none at the end. The entries are in
+  // the same order as a Merger's, and each camera's findings are in its stream's order.
+  //
+  // If a source fails, so does this call, but nothing is lost, and the next call tries it again.
+  fn next(edit self) -> Finding? fails S.Failure {
+    // As in a Merger, the winner is only replaced in the call after it's returned, so that no
+    // sighting is in hand when a source fails.
+    if @phase is :starting(_) { @start() } else if @tree.winner != exhausted { @replace_winner() }
+    if @tree.winner == exhausted { return none }
+    Entry { camera, sighting } = @buffers.hand_out(sort_key.slot_of(@tree.winner))
+    @sieves[camera].sift(sighting)
+  }
+}
+
+fn Salvage.start(edit self) {
+  :starting(keys) = edit @phase else panic("the salvage has started already")
+  keys.reserve(@sieves.size - keys.size)
+  while keys.size < @sieves.size {
+    slot = @buffers.refill(keys.size)
+    keys.push(key_of(@buffers, @sieves[keys.size], slot))
+  }
+
+  @tree = LoserTree.new(keys)
+  @phase = :running
+}
+
+// A sighting's key depends on what became of the one before it, so no group plays ahead.
+fn Salvage.replace_winner(edit self) {
+  last_slot = sort_key.slot_of(@tree.winner)
+  camera = @buffers.stream_of(last_slot)
+  slot = @buffers.slot_after(last_slot)
+  @tree.resume(camera, key_of(@buffers, @sieves[camera], slot))
+  _ = @tree.advance(camera)
+}
+
+// The key of a camera's next sighting, which is in `slot` if there is one.
+fn key_of<S: Owned>(all: Buffers<S>, camera: Sieve, slot: Size?) -> SortKey {
+  next = slot else return exhausted
+  sort_key.pack(camera.turn_of(all.slots[next]), next)
+}
