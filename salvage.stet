@@ -4,6 +4,7 @@
 // buffer until it wins. So what's set aside needs no queue, and keeps its place in its stream.
 
 import ./buffers { Buffers }
+import ./corrections { BadCorrection, Correction, shifts_by_camera }
 import ./loser_tree { LoserTree }
 import ./sieve { Finding, Sieve }
 import ./sort_key { SortKey, exhausted }
@@ -20,12 +21,15 @@ pub unique type Salvage<S: Source + Owned> {
 // The tree is built once there's a first key for each camera.
 type Phase = starting(List<SortKey>) | running
 
-// Takes one source for each camera, in camera order. Nothing is read until a finding is asked for.
+// Takes one source for each camera, in camera order, and corrections in any order. Nothing is read
+// until a finding is asked for.
 pub fn Salvage.new(
   take sources: List<S>,
+  corrections: [Correction] = [],
   batch_size: BatchSize = default_batch_size,
-) -> Salvage<S> {
-  sieves = List.filled_by(sources.size, camera => Sieve.new(camera))
+) -> Salvage<S> fails BadCorrection {
+  shifts = shifts_by_camera(corrections, sources.size)
+  sieves = List.filled_by(sources.size, camera => Sieve.new(camera, shifts[camera]))
   Salvage {
     buffers: Buffers.new(sources, batch_size),
     sieves,

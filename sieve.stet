@@ -1,36 +1,62 @@
 // Decides what becomes of each of one camera's sightings in a salvage.
 
+import ./corrections { Shifts }
 import ./timeline { Sighting }
 
 // What a salvage hands out for each sighting.
 pub type Finding = entry(SalvagedEntry) | set_aside(SetAside)
 
-// A sighting that was kept. Its position is its place in its camera's stream, counted from 0.
-pub data SalvagedEntry { camera: Int, position: Int, sighting: Sighting }
+// A sighting that was kept, whose `sighting.time` is the corrected time. Its position is its place
+// in its camera's stream, counted from 0.
+pub data SalvagedEntry { camera: Int, position: Int, sighting: Sighting, recorded_time: Int }
 
 // A sighting that isn't in the timeline, just as its source delivered it.
 pub data SetAside { camera: Int, position: Int, sighting: Sighting, reason: SetAsideReason }
 
-// It's `backwards` if its time is earlier than that of its camera's last kept sighting.
-pub type SetAsideReason = backwards
+// It's `out_of_range` if its corrected time wouldn't fit in an Int, and `backwards` if that time is
+// earlier than that of its camera's last kept sighting.
+pub type SetAsideReason = out_of_range | backwards
 
-// `position` is that of the camera's next sighting.
-pub type Sieve { camera: Int, position: Int = 0, last_kept_time: Int = Int.min_value() }
+// `position` is that of the camera's next sighting, and `shift` is the one in force there.
+pub type Sieve {
+  camera: Int,
+  shifts: Shifts,
+  position: Int = 0,
+  shift: Int,
+  last_kept_time: Int = Int.min_value(),
+}
 
-pub fn Sieve.new(camera: Int) -> Sieve { Sieve { camera } }
+pub fn Sieve.new(camera: Int, take shifts: Shifts) -> Sieve {
+  shift = shifts.get(0) else 0
+  Sieve { camera, shifts, shift }
+}
 
 // The time at which the camera's next sighting takes its turn among the other cameras'. One that
 // will be set aside takes the last kept one's time, so a camera's turns never run backwards.
-pub fn Sieve.turn_of(self, sighting: Sighting) -> Int { max(sighting.time, @last_kept_time) }
+pub fn Sieve.turn_of(self, sighting: Sighting) -> Int {
+  if @judge(sighting) is :entry(entry) { entry.sighting.time } else { @last_kept_time }
+}
 
 // Keeps the camera's next sighting or sets it aside, and moves on to the one after it.
 pub fn Sieve.sift(edit self, sighting: Sighting) -> Finding {
-  (camera, position) = (@camera, @position)
+  finding = @judge(sighting)
+  if finding is :entry(entry) { @last_kept_time = entry.sighting.time }
   @position += 1
-  if sighting.time < @last_kept_time {
-    return :set_aside(SetAside { camera, position, sighting, reason: :backwards })
-  }
+  if @shifts.get(@position) is some(shift) { @shift = shift }
+  finding
+}
 
-  @last_kept_time = sighting.time
-  :entry(SalvagedEntry { camera, position, sighting })
+fn Sieve.judge(self, sighting: Sighting) -> Finding {
+  time = sighting.time.checked_add(@shift) else return @set_aside(sighting, :out_of_range)
+  if time < @last_kept_time { return @set_aside(sighting, :backwards) }
+  :entry(SalvagedEntry {
+    camera: @camera,
+    position: @position,
+    sighting: Sighting { ..sighting, time },
+    recorded_time: sighting.time,
+  })
+}
+
+fn Sieve.set_aside(self, sighting: Sighting, reason: SetAsideReason) -> Finding {
+  :set_aside(SetAside { camera: @camera, position: @position, sighting, reason })
 }

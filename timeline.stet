@@ -2,6 +2,7 @@
 
 pub module
 
+import ./corrections
 import ./merge { Merge }
 import ./salvage
 import ./sieve
@@ -179,8 +180,11 @@ pub Merger<S: Source + Owned> is Iterator {
   }
 }
 
-// The second kind of merge, which carries on past bad clocks, and what it hands out.
+// The second kind of merge, which carries on past bad clocks, and what it takes and hands out.
 pub type Salvage<S: Source + Owned> = salvage.Salvage<S>
+pub type Correction = corrections.Correction
+pub type BadCorrection = corrections.BadCorrection
+pub type BadCorrectionReason = corrections.BadCorrectionReason
 pub type Finding = sieve.Finding
 pub type SalvagedEntry = sieve.SalvagedEntry
 pub type SetAside = sieve.SetAside

@@ -1,7 +1,8 @@
 // Worked examples of a salvage, through the names that a caller has.
 
 import timeline {
-  BatchSize, Finding, ListSource, Merger, RanBackwards, Salvage, SetAside, Sighting,
+  BadCorrection, BatchSize, Correction, Finding, ListSource, Merger, RanBackwards, Salvage,
+  SetAside, Sighting, Source,
 }
 
 fn seen_at(time: Int, photo: Int) -> Sighting {
@@ -13,8 +14,16 @@ fn source_of(times: [Int]) -> ListSource {
   ListSource.new(List.filled_by(times.size, position => seen_at(times[position], position)))
 }
 
-fn salvage_of(times: List<List<Int>>, batch_size: BatchSize) -> Salvage<ListSource> {
-  Salvage.new(times.map(source_of), batch_size)
+fn salvage_of(
+  times: List<List<Int>>,
+  batch_size: BatchSize,
+  corrections: [Correction] = [],
+) -> Salvage<ListSource> {
+  Salvage.new(times.map(source_of), corrections, batch_size)
+}
+
+fn shift(camera: Int, position: Int, shift: Int) -> Correction {
+  Correction { camera, position, shift }
 }
 
 // Each entry is written as "camera:time".
@@ -62,3 +71,59 @@ test "a salvage of nothing ends at once, and stays ended" {
   var salvage = salvage_of(List.filled(each(0, 1, 17), List<Int>()), 2)
   for _ in 0..3 { expect salvage.next() is none }
 }
+
+test "a correction shifts the times from its position on, and keeps the recorded ones" {
+  findings = salvage_of(reset_clock, each(1, 2, 32), [shift(0, 2, 30)]).list()
+  expect entries_in(findings) == "0:10 1:20 0:30 1:30 0:35 0:59 0:60 0:70"
+  expect set_aside_in(findings).is_empty()
+  expect findings[4] is :entry(entry)
+    and entry.sighting == seen_at(35, 2)
+    and entry.recorded_time == 5
+    and entry.position == 2
+}
+
+test "corrections come in any order, don't accumulate, and do nothing past the end" {
+  corrections = [shift(0, 2, 0), shift(0, 1, -8989), shift(0, 99, 5)]
+  findings = salvage_of([[10, 9000, 12, 13]], each(1, 2, 32), corrections).list()
+  expect entries_in(findings) == "0:10 0:11 0:12 0:13"
+}
+
+test "a corrected time that's out of range is set aside" {
+  (smallest, largest) = (Int.min_value(), Int.max_value())
+  times: List<List<Int>> = [[largest - 1, largest], [smallest, 0], [largest], []]
+  findings = salvage_of(times, each(1, 2, 32), [shift(0, 0, 1), shift(1, 0, -1)]).list()
+  expect entries_in(findings) == "1:-1 0:{largest} 2:{largest}"
+  expect set_aside_in(findings) == [
+    SetAside { camera: 1, position: 0, sighting: seen_at(smallest, 0), reason: :out_of_range },
+    SetAside { camera: 0, position: 1, sighting: seen_at(largest, 1), reason: :out_of_range },
+  ]
+}
+
+type Unreadable {}
+
+Unreadable is Source {
+  fn read_batch(edit self, edit _batch: [Sighting]) -> Size fails nothing {
+    panic("a source was read")
+  }
+}
+
+test "a wrong correction is refused before anything is read" {
+  (wrong, expected_reason) = each<(Correction, timeline.BadCorrectionReason)>(
+    (shift(2, 0, 1), :unknown_camera),
+    (shift(-1, 0, 1), :unknown_camera),
+    (shift(0, -1, 1), :negative_position),
+    (shift(1, 4, 7), :repeated),
+    (shift(1, 4, 8), :repeated),
+  )
+
+  corrections = [shift(1, 4, 7), shift(0, 4, 7), wrong, shift(9, -9, 9)]
+  _ = Salvage.new([Unreadable {}, Unreadable {}], corrections) catch problem {
+    expect problem == BadCorrection { index: 2, correction: wrong, reason: expected_reason }
+    return
+  }
+
+  panic("it was accepted")
+}
+
+expect "{BadCorrection { index: 3, correction: shift(2, 0, 1), reason: :unknown_camera }}"
+  == "correction 3, for camera 2 at position 0, is wrong: there's no such camera"
