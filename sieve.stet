@@ -8,7 +8,17 @@ pub type Finding = entry(SalvagedEntry) | set_aside(SetAside)
 
 // A sighting that was kept, whose `sighting.time` is the corrected time. Its position is its place
 // in its camera's stream, counted from 0.
-pub data SalvagedEntry { camera: Int, position: Int, sighting: Sighting, recorded_time: Int }
+//
+// A clock that jumped back is probably still wrong when it catches up. So an entry is doubtful if
+// its camera has had a sighting set aside since the correction in force began, or since the
+// stream's start if there's none.
+pub data SalvagedEntry {
+  camera: Int,
+  position: Int,
+  sighting: Sighting,
+  recorded_time: Int,
+  is_doubtful: Bool,
+}
 
 // A sighting that isn't in the timeline, just as its source delivered it.
 pub data SetAside { camera: Int, position: Int, sighting: Sighting, reason: SetAsideReason }
@@ -17,12 +27,13 @@ pub data SetAside { camera: Int, position: Int, sighting: Sighting, reason: SetA
 // earlier than that of its camera's last kept sighting.
 pub type SetAsideReason = out_of_range | backwards
 
-// `position` is that of the camera's next sighting, and `shift` is the one in force there.
+// `position` is that of the camera's next sighting, and `shift` and `is_in_doubt` apply there.
 pub type Sieve {
   camera: Int,
   shifts: Shifts,
   position: Int = 0,
   shift: Int,
+  is_in_doubt: Bool = false,
   last_kept_time: Int = Int.min_value(),
 }
 
@@ -40,9 +51,17 @@ pub fn Sieve.turn_of(self, sighting: Sighting) -> Int {
 // Keeps the camera's next sighting or sets it aside, and moves on to the one after it.
 pub fn Sieve.sift(edit self, sighting: Sighting) -> Finding {
   finding = @judge(sighting)
-  if finding is :entry(entry) { @last_kept_time = entry.sighting.time }
+  match finding {
+    :entry(entry) => @last_kept_time = entry.sighting.time
+    :set_aside(_) => @is_in_doubt = true
+  }
+
   @position += 1
-  if @shifts.get(@position) is some(shift) { @shift = shift }
+  if @shifts.get(@position) is some(shift) {
+    @shift = shift
+    @is_in_doubt = false
+  }
+
   finding
 }
 
@@ -54,6 +73,7 @@ fn Sieve.judge(self, sighting: Sighting) -> Finding {
     position: @position,
     sighting: Sighting { ..sighting, time },
     recorded_time: sighting.time,
+    is_doubtful: @is_in_doubt,
   })
 }
 

@@ -26,12 +26,13 @@ fn shift(camera: Int, position: Int, shift: Int) -> Correction {
   Correction { camera, position, shift }
 }
 
-// Each entry is written as "camera:time".
+// Each entry is written as "camera:time", with a "?" if it's doubtful.
 fn entries_in(findings: [Finding]) -> Text {
   findings
     .filter_map(finding => {
       :entry(entry) = finding else return none
-      "{entry.camera}:{entry.sighting.time}"
+      mark = if entry.is_doubtful { "?" } else { "" }
+      "{entry.camera}:{entry.sighting.time}{mark}"
     })
     .join(" ")
 }
@@ -48,7 +49,7 @@ const reset_clock: List<List<Int>> = [[10, 30, 5, 29, 30, 40], [20, 30]]
 
 test "a clock that jumps back has its sightings set aside until it catches up" {
   findings = salvage_of(reset_clock, each(1, 2, 32)).list()
-  expect entries_in(findings) == "0:10 1:20 0:30 0:30 1:30 0:40"
+  expect entries_in(findings) == "0:10 1:20 0:30 0:30? 1:30 0:40?"
   expect set_aside_in(findings) == [backwards(0, 2, 5), backwards(0, 3, 29)]
 }
 
@@ -88,11 +89,18 @@ test "corrections come in any order, don't accumulate, and do nothing past the e
   expect entries_in(findings) == "0:10 0:11 0:12 0:13"
 }
 
+test "doubt ends at the next correction, unless a sighting is set aside from there on" {
+  corrections = [shift(0, 3, 0), shift(1, 1, -20)]
+  findings = salvage_of([[10, 5, 11, 12], [50, 60, 75]], each(1, 2, 32), corrections).list()
+  expect entries_in(findings) == "0:10 0:11? 0:12 1:50 1:55?"
+  expect set_aside_in(findings) == [backwards(0, 1, 5), backwards(1, 1, 60)]
+}
+
 test "a corrected time that's out of range is set aside" {
   (smallest, largest) = (Int.min_value(), Int.max_value())
   times: List<List<Int>> = [[largest - 1, largest], [smallest, 0], [largest], []]
   findings = salvage_of(times, each(1, 2, 32), [shift(0, 0, 1), shift(1, 0, -1)]).list()
-  expect entries_in(findings) == "1:-1 0:{largest} 2:{largest}"
+  expect entries_in(findings) == "1:-1? 0:{largest} 2:{largest}"
   expect set_aside_in(findings) == [
     SetAside { camera: 1, position: 0, sighting: seen_at(smallest, 0), reason: :out_of_range },
     SetAside { camera: 0, position: 1, sighting: seen_at(largest, 1), reason: :out_of_range },
