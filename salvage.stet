@@ -6,11 +6,12 @@
 import ./buffers { Buffers }
 import ./corrections { BadCorrection, Correction, shifts_by_camera }
 import ./loser_tree { LoserTree }
-import ./sieve { Finding, Sieve }
+import ./sieve { CameraSummary, Finding, Sieve }
 import ./sort_key { SortKey, exhausted }
 import ./timeline { BatchSize, Entry, Source, default_batch_size }
 
 // An iterator over a survey's findings. It's unique, since a copy would give them again.
+// A `for` or `list()` uses it up, so call `next` if you'll want its summary.
 pub unique type Salvage<S: Source + Owned> {
   buffers: Buffers<S>,
   sieves: List<Sieve>,
@@ -20,6 +21,10 @@ pub unique type Salvage<S: Source + Owned> {
 
 // The tree is built once there's a first key for each camera.
 type Phase = starting(List<SortKey>) | running
+
+// `cameras` has each one that had something set aside, in camera order. The timeline is whole once
+// `next` has returned none, if no camera is listed.
+pub data Summary { cameras: List<CameraSummary>, is_whole: Bool }
 
 // Takes one source for each camera, in camera order, and corrections in any order. Nothing is read
 // until a finding is asked for.
@@ -51,6 +56,13 @@ pub Salvage<S: Source + Owned> is Iterator {
     Entry { camera, sighting } = @buffers.hand_out(sort_key.slot_of(@tree.winner))
     @sieves[camera].sift(sighting)
   }
+}
+
+// Covers what has been handed out so far.
+pub fn Salvage.summary(self) -> Summary {
+  cameras = @sieves.map(each => each.summary).filter(camera => camera.set_aside > 0)
+  has_ended = @phase is :running and @tree.winner == exhausted
+  Summary { cameras, is_whole: has_ended and cameras.is_empty() }
 }
 
 fn Salvage.start(edit self) {

@@ -27,9 +27,19 @@ pub data SetAside { camera: Int, position: Int, sighting: Sighting, reason: SetA
 // earlier than that of its camera's last kept sighting.
 pub type SetAsideReason = out_of_range | backwards
 
+// What a salvage has handed out from one camera. `doubtful` counts some of those that were `kept`,
+// and `first_set_aside` is a position.
+pub data CameraSummary {
+  camera: Int,
+  kept: Int = 0,
+  doubtful: Int = 0,
+  set_aside: Int = 0,
+  first_set_aside: Int? = none,
+}
+
 // `position` is that of the camera's next sighting, and `shift` and `is_in_doubt` apply there.
 pub type Sieve {
-  camera: Int,
+  pub readonly summary: CameraSummary,
   shifts: Shifts,
   position: Int = 0,
   shift: Int,
@@ -39,7 +49,7 @@ pub type Sieve {
 
 pub fn Sieve.new(camera: Int, take shifts: Shifts) -> Sieve {
   shift = shifts.get(0) else 0
-  Sieve { camera, shifts, shift }
+  Sieve { summary: CameraSummary { camera }, shifts, shift }
 }
 
 // The time at which the camera's next sighting takes its turn among the other cameras'. One that
@@ -52,8 +62,16 @@ pub fn Sieve.turn_of(self, sighting: Sighting) -> Int {
 pub fn Sieve.sift(edit self, sighting: Sighting) -> Finding {
   finding = @judge(sighting)
   match finding {
-    :entry(entry) => @last_kept_time = entry.sighting.time
-    :set_aside(_) => @is_in_doubt = true
+    :entry(entry) => {
+      @last_kept_time = entry.sighting.time
+      @summary.kept += 1
+      @summary.doubtful += Int(entry.is_doubtful)
+    }
+    :set_aside(_) => {
+      @is_in_doubt = true
+      @summary.set_aside += 1
+      if @summary.first_set_aside is none { @summary.first_set_aside = @position }
+    }
   }
 
   @position += 1
@@ -69,7 +87,7 @@ fn Sieve.judge(self, sighting: Sighting) -> Finding {
   time = sighting.time.checked_add(@shift) else return @set_aside(sighting, :out_of_range)
   if time < @last_kept_time { return @set_aside(sighting, :backwards) }
   :entry(SalvagedEntry {
-    camera: @camera,
+    camera: @summary.camera,
     position: @position,
     sighting: Sighting { ..sighting, time },
     recorded_time: sighting.time,
@@ -78,5 +96,5 @@ fn Sieve.judge(self, sighting: Sighting) -> Finding {
 }
 
 fn Sieve.set_aside(self, sighting: Sighting, reason: SetAsideReason) -> Finding {
-  :set_aside(SetAside { camera: @camera, position: @position, sighting, reason })
+  :set_aside(SetAside { camera: @summary.camera, position: @position, sighting, reason })
 }

@@ -189,3 +189,5 @@ pub type Finding = sieve.Finding
 pub type SalvagedEntry = sieve.SalvagedEntry
 pub type SetAside = sieve.SetAside
 pub type SetAsideReason = sieve.SetAsideReason
+pub type Summary = salvage.Summary
+pub type CameraSummary = sieve.CameraSummary

@@ -1,8 +1,8 @@
 // Worked examples of a salvage, through the names that a caller has.
 
 import timeline {
-  BadCorrection, BatchSize, Correction, Finding, ListSource, Merger, RanBackwards, Salvage,
-  SetAside, Sighting, Source,
+  BadCorrection, BatchSize, CameraSummary, Correction, Finding, ListSource, Merger, RanBackwards,
+  Salvage, SetAside, Sighting, Source, Summary,
 }
 
 fn seen_at(time: Int, photo: Int) -> Sighting {
@@ -26,6 +26,15 @@ fn shift(camera: Int, position: Int, shift: Int) -> Correction {
   Correction { camera, position, shift }
 }
 
+fn finish(edit salvage: Salvage<ListSource>) -> List<Finding> {
+  var findings = List<Finding>()
+  while salvage.next() is some(finding) { findings.push(finding) }
+  findings
+}
+
+const whole = Summary { cameras: [], is_whole: true }
+const not_yet_whole = Summary { cameras: [], is_whole: false }
+
 // Each entry is written as "camera:time", with a "?" if it's doubtful.
 fn entries_in(findings: [Finding]) -> Text {
   findings
@@ -48,9 +57,14 @@ fn backwards(camera: Int, position: Int, time: Int) -> SetAside {
 const reset_clock: List<List<Int>> = [[10, 30, 5, 29, 30, 40], [20, 30]]
 
 test "a clock that jumps back has its sightings set aside until it catches up" {
-  findings = salvage_of(reset_clock, each(1, 2, 32)).list()
+  var salvage = salvage_of(reset_clock, each(1, 2, 32))
+  findings = finish(edit salvage)
   expect entries_in(findings) == "0:10 1:20 0:30 0:30? 1:30 0:40?"
   expect set_aside_in(findings) == [backwards(0, 2, 5), backwards(0, 3, 29)]
+  expect salvage.summary() == Summary {
+    cameras: [CameraSummary { camera: 0, kept: 4, doubtful: 2, set_aside: 2, first_set_aside: 2 }],
+    is_whole: false,
+  }
 }
 
 test "the ordinary merge still stops at that clock" {
@@ -70,7 +84,8 @@ test "a time that's far ahead is kept, and what follows is set aside" {
 
 test "a salvage of nothing ends at once, and stays ended" {
   var salvage = salvage_of(List.filled(each(0, 1, 17), List<Int>()), 2)
-  for _ in 0..3 { expect salvage.next() is none }
+  expect salvage.summary() == not_yet_whole
+  for _ in 0..3 { expect salvage.next() is none and salvage.summary() == whole }
 }
 
 test "a correction shifts the times from its position on, and keeps the recorded ones" {
@@ -83,10 +98,28 @@ test "a correction shifts the times from its position on, and keeps the recorded
     and entry.position == 2
 }
 
+test "a timeline is only whole once the salvage has ended" {
+  var salvage = salvage_of(reset_clock, each(1, 2, 32), [shift(0, 2, 30)])
+  for _ in 0..8 {
+    expect salvage.next() is some(:entry(_)) and salvage.summary() == not_yet_whole
+  }
+
+  expect salvage.next() is none and salvage.summary() == whole
+}
+
+test "the summary leaves out what's been read but not handed out" {
+  var salvage = salvage_of([[10, 5, 6, 11]], each(1, 2, 32))
+  expect salvage.next() is some(:entry(_)) and salvage.summary() == not_yet_whole
+  expect salvage.next() is some(:set_aside(_))
+  expect salvage.summary().cameras
+    == [CameraSummary { camera: 0, kept: 1, set_aside: 1, first_set_aside: 1 }]
+}
+
 test "corrections come in any order, don't accumulate, and do nothing past the end" {
   corrections = [shift(0, 2, 0), shift(0, 1, -8989), shift(0, 99, 5)]
-  findings = salvage_of([[10, 9000, 12, 13]], each(1, 2, 32), corrections).list()
-  expect entries_in(findings) == "0:10 0:11 0:12 0:13"
+  var salvage = salvage_of([[10, 9000, 12, 13]], each(1, 2, 32), corrections)
+  expect entries_in(finish(edit salvage)) == "0:10 0:11 0:12 0:13"
+  expect salvage.summary() == whole
 }
 
 test "doubt ends at the next correction, unless a sighting is set aside from there on" {
