@@ -160,6 +160,15 @@ pub fn Buffers.refill<S: Source + Owned>(edit self, stream: Size) -> Size? fails
   end - count
 }
 
+// Ends a stream whose read has just failed, at what it had delivered. It can't be refilled again.
+pub fn Buffers.cut_short(edit self, stream: Size) {
+  spec before = (old self).history(stream)
+  proved require before.taken == before.read.size and not before.has_ended
+
+  @failed_stream = none
+  @histories = proof_only(@histories.with_item_at(stream, History { ..before, has_ended: true }))
+}
+
 // To believe such a count would be to hand out another stream's sightings as this one's.
 pub fn refuse_count() -> never {
   panic("a source reported more sightings than its batch can hold")

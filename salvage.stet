@@ -22,9 +22,18 @@ pub unique type Salvage<S: Source + Owned> {
 // The tree is built once there's a first key for each camera.
 type Phase = starting(List<SortKey>) | running
 
-// `cameras` has each one that had something set aside, in camera order. The timeline is whole once
-// `next` has returned none, if no camera is listed.
+// `cameras` has each one that had something set aside or was given up on, in camera order. The
+// timeline is whole once `next` has returned none, if no camera is listed.
 pub data Summary { cameras: List<CameraSummary>, is_whole: Bool }
+
+// The failure for giving up when there's no camera to give up on.
+pub data NoFailedRead {}
+
+NoFailedRead is Shown {
+  fn text(self) -> Text {
+    "a camera can only be given up on straight after its read has failed"
+  }
+}
 
 // Takes one source for each camera, in camera order, and corrections in any order. Nothing is read
 // until a finding is asked for.
@@ -58,9 +67,21 @@ pub Salvage<S: Source + Owned> is Iterator {
   }
 }
 
+// The camera whose read made the latest call of `next` fail, if any did, until it's given up on.
+pub fn Salvage.failed_camera(self) -> Int? { @buffers.failed_stream }
+
+// Carries on without the camera that `failed_camera` names, whose source is never read again. A
+// source is only read when its buffer is empty, so all that it delivered has come out already.
+pub fn Salvage.give_up(edit self) fails NoFailedRead {
+  camera = @buffers.failed_stream else fail NoFailedRead {}
+  @buffers.cut_short(camera)
+  @sieves[camera].give_up()
+}
+
 // Covers what has been handed out so far.
 pub fn Salvage.summary(self) -> Summary {
-  cameras = @sieves.map(each => each.summary).filter(camera => camera.set_aside > 0)
+  cameras =
+    @sieves.map(each => each.summary).filter(camera => camera.set_aside > 0 or camera.was_given_up)
   has_ended = @phase is :running and @tree.winner == exhausted
   Summary { cameras, is_whole: has_ended and cameras.is_empty() }
 }
@@ -69,8 +90,9 @@ fn Salvage.start(edit self) {
   :starting(keys) = edit @phase else panic("the salvage has started already")
   keys.reserve(@sieves.size - keys.size)
   while keys.size < @sieves.size {
-    slot = @buffers.refill(keys.size)
-    keys.push(key_of(@buffers, @sieves[keys.size], slot))
+    camera = keys.size
+    slot = if @sieves[camera].summary.was_given_up { none } else { @buffers.refill(camera) }
+    keys.push(key_of(@buffers, @sieves[camera], slot))
   }
 
   @tree = LoserTree.new(keys)
@@ -81,7 +103,7 @@ fn Salvage.start(edit self) {
 fn Salvage.replace_winner(edit self) {
   last_slot = sort_key.slot_of(@tree.winner)
   camera = @buffers.stream_of(last_slot)
-  slot = @buffers.slot_after(last_slot)
+  slot = if @sieves[camera].summary.was_given_up { none } else { @buffers.slot_after(last_slot) }
   @tree.resume(camera, key_of(@buffers, @sieves[camera], slot))
   _ = @tree.advance(camera)
 }

@@ -35,6 +35,7 @@ pub data CameraSummary {
   doubtful: Int = 0,
   set_aside: Int = 0,
   first_set_aside: Int? = none,
+  was_given_up: Bool = false,
 }
 
 // `position` is that of the camera's next sighting, and `shift` and `is_in_doubt` apply there.
@@ -82,6 +83,8 @@ pub fn Sieve.sift(edit self, sighting: Sighting) -> Finding {
 
   finding
 }
+
+pub fn Sieve.give_up(edit self) { @summary.was_given_up = true }
 
 fn Sieve.judge(self, sighting: Sighting) -> Finding {
   time = sighting.time.checked_add(@shift) else return @set_aside(sighting, :out_of_range)

@@ -191,3 +191,4 @@ pub type SetAside = sieve.SetAside
 pub type SetAsideReason = sieve.SetAsideReason
 pub type Summary = salvage.Summary
 pub type CameraSummary = sieve.CameraSummary
+pub type NoFailedRead = salvage.NoFailedRead

@@ -1,8 +1,8 @@
 // Worked examples of a salvage, through the names that a caller has.
 
 import timeline {
-  BadCorrection, BatchSize, CameraSummary, Correction, Finding, ListSource, Merger, RanBackwards,
-  Salvage, SetAside, Sighting, Source, Summary,
+  BadCorrection, BatchSize, CameraSummary, Correction, Finding, ListSource, Merger, NoFailedRead,
+  RanBackwards, Salvage, SetAside, Sighting, Source, Summary,
 }
 
 fn seen_at(time: Int, photo: Int) -> Sighting {
@@ -168,3 +168,82 @@ test "a wrong correction is refused before anything is read" {
 
 expect "{BadCorrection { index: 3, correction: shift(2, 0, 1), reason: :unknown_camera }}"
   == "correction 3, for camera 2 at position 0, is wrong: there's no such camera"
+
+data DeadCard {}
+
+// Delivers its sightings, and then fails some number of times before it ends.
+type FailingCard { source: ListSource, failures: Int }
+
+FailingCard is Source {
+  fn read_batch(edit self, edit batch: [Sighting]) -> Size fails DeadCard {
+    count = @source.read_batch(edit batch)
+    if count == 0 and @failures > 0 {
+      @failures -= 1
+      fail DeadCard {}
+    }
+
+    count
+  }
+}
+
+fn failing_cards(failures: Int) -> List<FailingCard> {
+  [
+    FailingCard { source: source_of([10, 20, 30]), failures: 0 },
+    FailingCard { source: source_of([15, 25]), failures },
+    FailingCard { source: source_of([]), failures },
+  ]
+}
+
+test "the other cameras carry on when a dead card is given up on" {
+  var salvage = Salvage.new(failing_cards(Int.max_value()), batch_size: each(1, 2, 32))
+  var findings = List<Finding>(), failed = List<Int?>()
+  loop {
+    next = salvage.next() catch DeadCard(_) {
+      failed.push(salvage.failed_camera())
+      salvage.give_up()
+      expect salvage.failed_camera() is none
+      expect salvage.give_up() fails NoFailedRead {}
+      continue
+    }
+
+    findings.push(next else break)
+  }
+
+  expect failed == [2, 1]
+  expect entries_in(findings) == "0:10 1:15 0:20 1:25 0:30"
+  expect salvage.summary() == Summary {
+    cameras: [
+      CameraSummary { camera: 1, kept: 2, was_given_up: true },
+      CameraSummary { camera: 2, kept: 0, was_given_up: true },
+    ],
+    is_whole: false,
+  }
+}
+
+test "a failed read that's retried leaves the timeline whole" {
+  var salvage = Salvage.new(failing_cards(1), batch_size: each(1, 2, 32))
+  var findings = List<Finding>()
+  loop {
+    next = salvage.next() catch DeadCard(_) { continue }
+    expect salvage.give_up() fails NoFailedRead {}
+    findings.push(next else break)
+  }
+
+  expect entries_in(findings) == "0:10 1:15 0:20 1:25 0:30"
+  expect salvage.summary() == whole
+}
+
+test "the ordinary merge names a dead card too" {
+  var merger = Merger.new(failing_cards(Int.max_value()))
+  expect merger.next() fails DeadCard {}
+  expect merger.failed_camera() == 2
+}
+
+test "giving up is refused before the first call and after an entry, and changes nothing" {
+  var salvage = salvage_of([[1, 3], [2]], each(1, 2, 32))
+  expect salvage.give_up() fails NoFailedRead {}
+  expect salvage.next() is some(:entry(_))
+  expect salvage.give_up() fails NoFailedRead {}
+  expect entries_in(finish(edit salvage)) == "1:2 0:3"
+  expect salvage.summary() == whole
+}
