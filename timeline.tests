@@ -323,3 +323,24 @@ test "four thousand cameras take 2 MB for their buffers, and little else" {
   expect bytes_to_merge(4000, Ticker { left: 3, gap: 1 }, 32)
     <= sources + buffers + 4000 * 60 + 1024
 }
+
+// Every sighting after a camera's first is set aside if `gap` is negative.
+fn bytes_to_salvage(cameras: Size, source: Ticker, batch_size: BatchSize) -> Int {
+  fixes = List.filled_by(cameras, camera => Correction { camera, position: 1, shift: 0 })
+  var set_aside = 0
+  bytes = sim.bytes_allocated(() => {
+    for finding in Salvage.new(List.filled(cameras, source), fixes, batch_size) {
+      set_aside += Int(finding is :set_aside(_))
+    }
+  })
+
+  expect set_aside == if source.gap < 0 { cameras * (source.left - 1) } else { 0 }
+  bytes
+}
+
+test "a whole salvage takes the same memory, however much is kept or set aside" {
+  (cameras, batch_size) = each((1, 1), (17, 5), (300, 32))
+  gap = each(1, -1)
+  short = bytes_to_salvage(cameras, Ticker { left: 1, gap }, batch_size)
+  expect bytes_to_salvage(cameras, Ticker { left: 400, gap }, batch_size) == short
+}
