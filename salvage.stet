@@ -43,7 +43,8 @@ pub fn Salvage.new(
   batch_size: BatchSize = default_batch_size,
 ) -> Salvage<S> fails BadCorrection {
   shifts = shifts_by_camera(corrections, sources.size)
-  sieves = List.filled_by(sources.size, camera => Sieve.new(camera, shifts[camera]))
+  given: ProofOnly<List<Correction>> = proof_only(corrections)
+  sieves = List.filled_by(sources.size, camera => Sieve.new(camera, shifts[camera], given))
   Salvage {
     buffers: Buffers.new(sources, batch_size),
     sieves,

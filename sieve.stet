@@ -1,6 +1,9 @@
 // Decides what becomes of each of one camera's sightings in a salvage.
 
-import ./corrections { Shifts }
+import ./corrections { Correction, Shifts, has_shifts_for }
+import ./salvage_rules {
+  as_recorded, camera_of, follow_the_rules, has_counts_of, has_set_aside_since, in_force,
+}
 import ./timeline { Sighting }
 
 // What a salvage hands out for each sighting.
@@ -45,23 +48,51 @@ pub type Sieve {
   position: Int = 0,
   shift: Int,
   is_in_doubt: Bool = false,
-  last_kept_time: Int = Int.min_value(),
-}
+  pub readonly last_kept_time: Int = Int.min_value(),
 
-pub fn Sieve.new(camera: Int, take shifts: Shifts) -> Sieve {
+  // Only proofs see these: the caller's corrections, and all that `sift` has returned.
+  pub readonly corrections: ProofOnly<List<Correction>>,
+  pub readonly findings: ProofOnly<List<Finding>> = proof_only([]),
+}
+  claim follow_the_rules(@findings, @corrections) and has_counts_of(@summary, @findings)
+  claim has_shifts_for(@shifts, @summary.camera, @corrections) and @position == @findings.size
+  claim @shift == in_force(@corrections, @summary.camera, @position).shift
+  claim @is_in_doubt
+    == has_set_aside_since(@findings, in_force(@corrections, @summary.camera, @position).since)
+  claim @last_kept_time == salvage_rules.last_kept_time(@findings)
+
+pub fn Sieve.new(
+  camera: Int,
+  take shifts: Shifts,
+  corrections: ProofOnly<List<Correction>>,
+) -> Sieve {
+  proved require has_shifts_for(shifts, camera, corrections)
+  claim result.summary == CameraSummary { camera }
+  claim result.findings.is_empty() and result.corrections == corrections
+
   shift = shifts.get(0) else 0
-  Sieve { summary: CameraSummary { camera }, shifts, shift }
+  Sieve { summary: CameraSummary { camera }, shifts, shift, corrections }
 }
 
 // The time at which the camera's next sighting takes its turn among the other cameras'. One that
 // will be set aside takes the last kept one's time, so a camera's turns never run backwards.
 pub fn Sieve.turn_of(self, sighting: Sighting) -> Int {
+  claim result >= @last_kept_time
+
   if @judge(sighting) is :entry(entry) { entry.sighting.time } else { @last_kept_time }
 }
 
 // Keeps the camera's next sighting or sets it aside, and moves on to the one after it.
 pub fn Sieve.sift(edit self, sighting: Sighting) -> Finding {
+  claim @findings == old @findings + [result] and @corrections == old @corrections
+  claim as_recorded(result) == sighting and camera_of(result) == @summary.camera
+  claim @summary.camera == old @summary.camera
+    and @summary.was_given_up == old @summary.was_given_up
+  claim @last_kept_time == (old self).turn_of(sighting)
+  claim if result is :entry(entry) { entry.sighting.time == @last_kept_time }
+
   finding = @judge(sighting)
+  @findings = proof_only(@findings + [finding])
   match finding {
     :entry(entry) => {
       @last_kept_time = entry.sighting.time
