@@ -28,6 +28,12 @@ pub type Buffers<S: Owned> {
   // Whatever a source has delivered is in its own buffer until it's handed out.
   claim every stream in 0..@histories.size { is_buffered(@histories[stream], @slots) }
 
+  // A stream whose read failed has nothing waiting, so nothing is lost if it's cut short.
+  claim if @failed_stream is some(stream) {
+    history = @history(stream)
+    history.taken == history.read.size and not history.has_ended
+  }
+
 // A stream that doesn't exist counts as an empty one that has ended.
 pub spec fn Buffers.history(self, stream: Int) -> History {
   @histories.get(stream) else History { has_ended: true }
@@ -64,7 +70,7 @@ pub type OffsetBits = Int where 0 <= it < 64
 const slots_per_cache_line = 4
 
 pub fn Buffers.new<S: Source + Owned>(take sources: List<S>, batch_size: BatchSize) -> Buffers<S> {
-  claim result.stream_count() == sources.size
+  claim result.stream_count() == sources.size and result.failed_stream is none
   claim every stream in 0..sources.size {
     result.whole_stream(stream) == sources[stream].unread_sightings()
   }
@@ -121,6 +127,9 @@ pub fn Buffers.slot_after<S: Source + Owned>(edit self, slot: Size) -> Size? fai
   claim @differs_only_in(stream, old self) and @history(stream).continues(before)
   claim @history(stream).taken == before.taken and @has_same_streams(old self)
   claim if succeeds { is_next_slot(@history(stream), result) } else { @history(stream) == before }
+  claim if old @failed_stream is none or old @failed_stream == stream {
+    if fails { @failed_stream == stream } else { @failed_stream is none }
+  }
 
   proof slot_is_in_its_stream(self, slot)
   if @ends_batch(slot) { @refill(@stream_of(slot)) } else { slot + 1 }
@@ -143,6 +152,7 @@ pub fn Buffers.refill<S: Source + Owned>(edit self, stream: Size) -> Size? fails
   claim @differs_only_in(stream, old self) and @history(stream).continues(before)
   claim @history(stream).taken == before.taken and @has_same_streams(old self)
   claim if succeeds { is_next_slot(@history(stream), result) } else { @history(stream) == before }
+  claim if fails { @failed_stream == stream } else { @failed_stream is none }
 
   // Whatever the source writes, even if it then fails, no other stream's sightings are touched.
   proof buffers_are_apart(self, stream)
@@ -161,9 +171,14 @@ pub fn Buffers.refill<S: Source + Owned>(edit self, stream: Size) -> Size? fails
 }
 
 // Ends a stream whose read has just failed, at what it had delivered. It can't be refilled again.
-pub fn Buffers.cut_short(edit self, stream: Size) {
+pub fn Buffers.cut_short<S: Source + Owned>(edit self, stream: Size) {
   spec before = (old self).history(stream)
-  proved require before.taken == before.read.size and not before.has_ended
+  proved require @failed_stream == stream
+  claim @differs_only_in(stream, old self) and @failed_stream is none
+  claim @history(stream) == History { ..before, has_ended: true }
+  claim every other: Int {
+    other == stream or @whole_stream(other) == (old self).whole_stream(other)
+  }
 
   @failed_stream = none
   @histories = proof_only(@histories.with_item_at(stream, History { ..before, has_ended: true }))
@@ -182,6 +197,7 @@ pub inline fn Buffers.hand_out<S: Source + Owned>(edit self, slot: Size) -> Entr
   claim result.camera == stream and before.read.get(before.taken) == result.sighting
   claim @differs_only_in(stream, old self) and @has_same_streams(old self)
   claim @history(stream) == History { ..before, taken: before.taken + 1 }
+  claim @failed_stream == old @failed_stream
 
   entry = Entry { camera: @stream_of(slot), sighting: @slots[slot] }
   @histories =

@@ -2,7 +2,7 @@
 
 import ./corrections { BadCorrectionReason, Correction }
 import ./sieve { CameraSummary, Finding }
-import ./timeline { Sighting }
+import ./timeline { Entry, Sighting }
 
 // Why the correction at `index` should be refused, if it should.
 pub spec fn fault_in(all: [Correction], index: Int, camera_count: Int) -> BadCorrectionReason? {
@@ -44,6 +44,27 @@ pub spec fn as_recorded(finding: Finding) -> Sighting {
     :entry(entry) => Sighting { ..entry.sighting, time: entry.recorded_time }
     :set_aside(aside) => aside.sighting
   }
+}
+
+pub spec fn findings_of(findings: [Finding], camera: Int) -> List<Finding> {
+  findings.filter(finding => camera_of(finding) == camera)
+}
+
+// The entries among the findings, with their corrected times.
+pub spec fn timeline_of(findings: [Finding]) -> List<Entry> {
+  last = findings.last() else return []
+  earlier = timeline_of(findings[..findings.size - 1])
+  if last is :entry(kept) {
+    earlier + [Entry { camera: kept.camera, sighting: kept.sighting }]
+  } else {
+    earlier
+  }
+}
+
+// Each camera's kept sightings, with their corrected times.
+pub spec fn kept_streams(findings: [Finding], camera_count: Int) -> List<List<Sighting>> {
+  range_list(0, camera_count)
+    .map(camera => timeline_of(findings_of(findings, camera)).map(entry => entry.sighting))
 }
 
 // Here and below, `findings` are all of one camera's so far, in order.

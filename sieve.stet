@@ -115,7 +115,13 @@ pub fn Sieve.sift(edit self, sighting: Sighting) -> Finding {
   finding
 }
 
-pub fn Sieve.give_up(edit self) { @summary.was_given_up = true }
+pub fn Sieve.give_up(edit self) {
+  claim @summary == CameraSummary { ..old @summary, was_given_up: true }
+  claim @findings == old @findings and @corrections == old @corrections
+  claim @last_kept_time == old @last_kept_time
+
+  @summary.was_given_up = true
+}
 
 fn Sieve.judge(self, sighting: Sighting) -> Finding {
   time = sighting.time.checked_add(@shift) else return @set_aside(sighting, :out_of_range)
