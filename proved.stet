@@ -3,8 +3,14 @@
 // sources.
 
 import ./buffers { Buffers }
+import ./salvage_rules {
+  as_recorded, camera_of, fault_in, findings_of, follow_the_rules, kept_streams, timeline_of,
+}
 import ./stable_sort { end_to_end, is_stable_sort, runs_forwards }
-import ./timeline { BatchSize, Entry, ListSource, Merger, RanBackwards, Sighting, Source }
+import ./timeline {
+  BadCorrection, BatchSize, Correction, Entry, Finding, ListSource, Merger, RanBackwards, Salvage,
+  Sighting, Source, Summary,
+}
 
 // The three rules of SPEC.md, from the caller's lists to the last entry.
 pub fn merge_lists(streams: List<List<Sighting>>, batch_size: BatchSize) -> List<Entry>
@@ -119,4 +125,76 @@ pub fn refill_from_anything(edit all: Buffers<AnySource>, stream: Size) -> Size?
   }
 
   all.refill(stream)
+}
+
+// Proofs know nothing of this answer either, so it stands for any caller's choices.
+pub port Ecologist {
+  gives_up() -> Bool
+}
+
+// A salvage's rules, from the caller's lists to the last finding, whichever reads fail and
+// whichever cameras are given up on.
+pub fn salvage_patchy(
+  streams: List<List<Sighting>>,
+  corrections: List<Correction>,
+  batch_size: BatchSize,
+) -> (List<Finding>, Summary) fails BadCorrection {
+  claim fails
+    == any index in 0..corrections.size { fault_in(corrections, index, streams.size) is not none }
+  claim if succeeds {
+    (findings, summary) = result
+    is_stable_sort(timeline_of(findings), end_to_end(kept_streams(findings, streams.size)))
+      and (every finding in findings { 0 <= camera_of(finding) < streams.size })
+      and every camera, stream in streams {
+        own = findings_of(findings, camera)
+        recorded = own.map(each => as_recorded(each))
+        follow_the_rules(own, corrections)
+          and recorded.is_prefix_of(stream)
+          and (recorded == stream
+            or summary.cameras.any(each => each.camera == camera and each.was_given_up))
+      }
+  }
+
+  // A timeline that's called whole lacks nothing.
+  claim if succeeds and result.1.is_whole {
+    every camera, stream in streams {
+      own = findings_of(result.0, camera)
+      own.size == stream.size and every finding in own { finding is :entry(_) }
+    }
+  }
+
+  // `sift` is let off here and below for its counts, which would overflow after 2^63 sightings.
+  claim never panics except [Buffers.new, sieve.Sieve.sift]
+
+  sources = streams.map(stream => PatchySource { source: ListSource.new(stream) })
+  var salvage = Salvage.new(sources, corrections, batch_size), findings = List<Finding>()
+  loop {
+    invariant findings == salvage.findings and salvage.corrections == corrections
+    invariant salvage.camera_count() == streams.size
+    invariant every camera, stream in streams {
+      salvage.whole_stream(camera) is some(whole)
+        and whole.is_prefix_of(stream)
+        and (whole == stream or salvage.was_given_up(camera))
+    }
+
+    next = salvage.next() catch NoSignal(_) {
+      if Ecologist.gives_up() {
+        salvage.give_up() catch _ { panic("a read has just failed") }
+      }
+
+      continue
+    }
+
+    findings.push(next else break)
+  }
+
+  (findings, salvage.summary())
+}
+
+// This has the salvage's own claims proved for whatever a source does.
+pub fn salvage_anything(edit salvage: Salvage<AnySource>) -> Finding? fails NoSignal {
+  claim never panics except [buffers.refuse_count, sieve.Sieve.sift]
+  claim terminates
+
+  salvage.next()
 }

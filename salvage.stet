@@ -44,6 +44,13 @@ pub unique type Salvage<S: Source + Owned> {
     each.findings == findings_of(@findings, camera) and each.corrections == @corrections
   }
 
+  // Each camera's findings are the start of what it delivered, each dealt with as the rules say.
+  claim every camera in 0..@sieves.size {
+    own = findings_of(@findings, camera)
+    own.map(each => as_recorded(each)).is_prefix_of(@buffers.history(camera).read)
+      and follow_the_rules(own, @corrections)
+  }
+
   claim every finding in @findings { 0 <= camera_of(finding) < @sieves.size }
   claim is_in_order(timeline_of(@findings))
 
@@ -137,6 +144,15 @@ pub Salvage<S: Source + Owned> is Iterator {
         and if (old self).whole_stream(camera) is some(whole) { @whole_stream(camera) == whole }
     }
 
+    // It only ends when every source has ended or been given up on, and all they gave has come out.
+    claim if @has_ended() {
+      is_stable_sort(timeline_of(@findings), end_to_end(kept_streams(@findings, @camera_count())))
+        and every camera in 0..@camera_count() {
+          @whole_stream(camera) == @delivered(camera)
+            and findings_of(@findings, camera).map(each => as_recorded(each)) == @delivered(camera)
+        }
+    }
+
     // As in a Merger, the winner is only replaced in the call after it's returned, so that no
     // sighting is in hand when a source fails.
     if edit @phase is :starting(keys) {
@@ -148,6 +164,7 @@ pub Salvage<S: Source + Owned> is Iterator {
     }
 
     proof winner_is_waiting(@tree, @buffers, @sieves)
+    proof entries_are_the_stable_sort(@findings, @sieves.size)
     if @tree.winner == exhausted { return none }
     finding = sift_winner(@tree, edit @buffers, edit @sieves)
     proof order_is_kept(@findings, finding)

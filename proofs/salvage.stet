@@ -118,3 +118,43 @@ proof fn order_is_kept(findings: [Finding], next: Finding) {
 
   claim is_in_order(timeline_of(findings + [next]))
 }
+
+proof fn entries_are_the_stable_sort(findings: [Finding], camera_count: Size) {
+  spec entries = timeline_of(findings)
+  spec streams = kept_streams(findings, camera_count)
+
+  require is_in_order(entries)
+  require every finding in findings { 0 <= camera_of(finding) < camera_count }
+
+  claim is_stable_sort(entries, end_to_end(streams))
+
+  entries_have_known_cameras(findings, camera_count)
+  prove every camera in 0..camera_count {
+    from_camera(entries, camera) == entries_for(camera, streams[camera])
+  } by {
+    one_cameras_entries(findings, camera)
+  }
+
+  stable_sort.order_makes_a_stable_sort(entries, streams)
+}
+
+proof fn entries_have_known_cameras(findings: [Finding], camera_count: Int) {
+  require every finding in findings { 0 <= camera_of(finding) < camera_count }
+  claim every entry in timeline_of(findings) { 0 <= entry.camera < camera_count }
+
+  if not findings.is_empty() {
+    entries_have_known_cameras(findings[..findings.size - 1], camera_count)
+  }
+}
+
+proof fn one_cameras_entries(findings: [Finding], camera: Int) {
+  spec own = timeline_of(findings_of(findings, camera))
+  claim from_camera(timeline_of(findings), camera) == own
+  claim every entry in own { entry.camera == camera }
+
+  if findings.last() is some(last) {
+    earlier = findings[..findings.size - 1]
+    one_cameras_entries(earlier, camera)
+    prove findings == earlier + [last]
+  }
+}
