@@ -275,6 +275,7 @@ fn Merge.resume_and_advance_short<S: Source + Owned>(edit self, camera: Size) ->
   claim if succeeds { @offers(result) } else { @is_valid() }
   claim if fails RanBackwards(problem) { @phase == :stopped(problem) }
   claim if @phase is :stopped(problem) { fails RanBackwards(problem) }
+  claim @phase is not :starting(_)
   claim LoserTree.advance.calls.size <= 1 and LoserTree.play_ahead.calls.size <= 2
 
   proof leader_was_taken(self)
@@ -321,6 +322,7 @@ fn Merge.resume_long<S: Source + Owned>(edit self, camera: Size) {
   claim if succeeds { @phase is :long_keys and @can_advance(camera) } else { @is_valid() }
   claim if fails RanBackwards(problem) { @phase == :stopped(problem) }
   claim if @phase is :stopped(problem) { fails RanBackwards(problem) }
+  claim @phase is not :starting(_)
   claim LoserTree.play_ahead.calls.size <= 1
 
   spec before = self
@@ -352,6 +354,7 @@ fn Merge.read_key_after<S: Source + Owned>(edit self, key: SortKey) -> SortKey {
 
   claim if fails RanBackwards(problem) { @phase == :stopped(problem) }
   claim if @phase is :stopped(problem) { fails RanBackwards(problem) }
+  claim @phase is not :starting(_)
 
   proof leader_was_taken(self)
   slot = @buffers.slot_after(sort_key.slot_of(key)) else return exhausted
