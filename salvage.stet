@@ -308,6 +308,5 @@ fn key_of<S: Owned>(all: Buffers<S>, camera: Sieve, slot: Size?) -> SortKey {
   claim is_next_key(result, history, camera)
 
   next = slot else return exhausted
-  proof buffers.next_slot_has_next_sighting(all, camera.summary.camera, next)
   sort_key.pack(camera.turn_of(all.slots[next]), next)
 }

@@ -155,6 +155,5 @@ proof fn one_cameras_entries(findings: [Finding], camera: Int) {
   if findings.last() is some(last) {
     earlier = findings[..findings.size - 1]
     one_cameras_entries(earlier, camera)
-    prove findings == earlier + [last]
   }
 }
