@@ -1,6 +1,6 @@
 # timeline
 
-A package that merges camera traps' time-ordered streams of sightings into one timeline. The result is what a stable sort of all the streams would give, laid end to end in camera order, but the streams are only read a small batch at a time.
+A package that merges camera traps' time-ordered streams of sightings into one timeline. The result is what a stable sort of all the streams would give, laid end to end in camera order, but the streams are only read a small batch at a time. An ordinary merge stops at a bad clock. A [salvage](#salvaging-a-survey) carries on past bad clocks and dead cards, and says what it left out.
 
 Add it to your program with `stet add PATH/TO/THIS/FOLDER forest/timeline`.
 
@@ -33,13 +33,99 @@ time 30: camera 0
 | `Entry` | A `sighting` and its `camera`, which is its source's position in `sources`. |
 | `RanBackwards` | The failure for a stream whose time goes down. It has the camera, the photo and both times. Equal times are fine. |
 
-If a source fails, `next()` passes its failure on and loses nothing, and calling it again retries that source. The failure is passed on unchanged, so put the camera's name in it if you'll need that. If a camera runs backwards, the timeline stops just after that camera's last good sighting, and every later call fails too. Entries that came out before then are in order, but they aren't the whole timeline.
+If a source fails, `next()` passes its failure on and loses nothing, and calling it again retries that source. The failure is passed on unchanged, and `failed_camera()` says whose read it was. That's none if the latest call didn't fail in a read. If a camera runs backwards, the timeline stops just after that camera's last good sighting, and every later call fails too. Entries that came out before then are in order, but they aren't the whole timeline.
 
-If a source reads from another merger, catch that merger's `RanBackwards` and fail with a type of your own. Otherwise it looks like the outer merger's, but has the inner one's camera number.
+If a source reads from another merger, catch that merger's `RanBackwards` and fail with a type of your own. Otherwise it looks like the outer merger's, but has the inner one's camera number. `failed_camera()` tells them apart, since it's none after the outer merger's own.
 
 demo/main.stet shows how to write a source, and what a camera with a reset clock looks like:
 
     stet build demo/main.stet -o tmp/demo && tmp/demo
+
+## Salvaging a survey
+A `Salvage` takes the same sources, and hands out every sighting that they deliver, either as an entry or as set aside. Run it, see what was left out, correct the clocks, and run it again on fresh sources.
+
+```stet
+import forest/timeline { Correction, ListSource, Salvage, Sighting }
+
+fn card(times: [Int]) -> ListSource {
+  ListSource.new(times.map(time => Sighting { time, photo: 0, species: 7, animals: 1 }))
+}
+
+fn run(corrections: [Correction]) {
+  var salvage = Salvage.new([card([10, 30, 5, 40]), card([20])], corrections)
+  while salvage.next() is some(finding) {
+    match finding {
+      :entry(entry) => {
+        doubt = if entry.is_doubtful { ", doubtful" } else { "" }
+        Console.print("time {entry.sighting.time}: camera {entry.camera}{doubt}")
+      }
+      :set_aside(aside) =>
+        Console.print("set aside: camera {aside.camera} at {aside.position}, {aside.reason}")
+    }
+  }
+
+  summary = salvage.summary()
+  for listed in summary.cameras {
+    Console.print("camera {listed.camera}: {listed.kept} kept, {listed.set_aside} set aside")
+  }
+
+  Console.print("whole: {summary.is_whole}")
+}
+
+fn main() {
+  run([])
+  Console.print("\nWith camera 0's clock corrected:")
+  run([Correction { camera: 0, position: 2, shift: 30 }])
+}
+```
+```text
+time 10: camera 0
+time 20: camera 1
+time 30: camera 0
+set aside: camera 0 at 2, backwards
+time 40: camera 0, doubtful
+camera 0: 3 kept, 1 set aside
+whole: false
+
+With camera 0's clock corrected:
+time 10: camera 0
+time 20: camera 1
+time 30: camera 0
+time 35: camera 0
+time 70: camera 0
+whole: true
+```
+
+A sighting's position is its place in its camera's stream, counted from 0.
+
+| Name | What it is |
+|-|-|
+| `Salvage.new(sources, corrections = [], batch_size = 32)` | An iterator over findings. `for` and `list()` use it up, so call `next()` if you want its summary or to carry on after a source fails. |
+| `Correction` | A `camera`, a `position` and a `shift`. From that position until the camera's next correction, the shift is added to each recorded time. Shifts don't accumulate, the list can be in any order, and one past the stream's end does nothing. |
+| `BadCorrection` | How `Salvage.new` fails, before anything is read. It has the `correction`, its `index` in your list and a `reason`: `:unknown_camera`, `:negative_position`, or `:repeated` for a second one at a camera and position. |
+| `Finding` | Either `:entry(SalvagedEntry)` or `:set_aside(SetAside)`. Each camera's come in its stream's order. |
+| `SalvagedEntry` | A `camera`, a `position`, the `sighting` with its corrected time, its `recorded_time` and `is_doubtful`. The entries are the stable sort of the kept sightings by corrected time. |
+| `SetAside` | A `camera`, a `position`, the unchanged `sighting` and a `reason`. That's `:out_of_range` if the corrected time wouldn't fit in an Int, or `:backwards` if it's earlier than that of the camera's last kept sighting. |
+| `summary()` | A `Summary` of what has been handed out so far. Its `cameras` lists each one that had something set aside or was given up on, in camera order. `is_whole` is only true once `next()` has returned none, with no camera listed. |
+| `CameraSummary` | A `camera`, how many were `kept`, how many of those are `doubtful`, how many were `set_aside`, the position of the `first_set_aside`, and `was_given_up`. |
+
+**Doubt.** A clock that jumped back is probably still wrong when it catches up. So an entry is doubtful if its camera has had a sighting set aside at or after the position of the correction in force, or since the stream's start if there's none. A correction with a shift of 0 says that the clock is right again from there.
+
+**A time that's wrongly far ahead can't be told from a true one, so it's kept, and what follows is set aside.** Of 10, 9000, 12, 13, it keeps 10 and 9000, with no doubt on either. So look at the last entry before a camera's `first_set_aside` too. Here, shifts of -8989 from position 1 and 0 from position 2 make the timeline whole.
+
+**Dead cards.** A source's failure is passed on unchanged, and the next call tries that read again. Or call `give_up()` first: the camera that `failed_camera()` names is then never read again, and the others carry on. All that it delivered has come out by then. At any other time `give_up()` fails with `NoFailedRead`, and changes nothing.
+
+```stet
+loop {
+  next = salvage.next() catch problem {
+    if salvage.failed_camera() is some(camera) { Console.print("camera {camera}: {problem}") }
+    salvage.give_up()
+    continue
+  }
+
+  record(next else break)
+}
+```
 
 ## Speed and memory
 Each node of a loser tree keeps the loser's time and stream number as one key, so a level costs one comparison, ties included, and no branch that depends on it. A stream that has ended becomes a key above every real one. The cameras are divided into 16 groups, each of which plays one key ahead, so that the processor can work on several sightings at once.
@@ -56,14 +142,20 @@ That merges 20 million evenly spread sightings and checks each entry, in about 0
 
 The buffers take 16 bytes × cameras × batch size, with the batch size rounded up to a power of two. That's 2 MB for 4,000 cameras at the default. The rest of the merger takes about 1 KB and under 60 bytes a camera, not counting your sources. Larger batches mean fewer reads but more cache misses: the second benchmark takes about a quarter longer with batches of 256.
 
+A salvage uses the same buffers and tree, always with 128-bit keys and without playing ahead.
+
+    stet build bench/salvage.stet -o tmp/salvage && tmp/salvage
+
+That salvages 20 million sightings from 4,000 cameras twice, first setting nearly all of them aside and then with a correction for each camera. Each run takes 1 to 1.5 s, and the program peaks at 3.5 MB. `tmp/salvage 500` and `tmp/salvage 100000` take the same memory.
+
 ## What's proved, and what isn't
-**Proved,** for any number of cameras, any batch size and any times, through the tree, the buffers, both widths of key and the change from one to the other:
+**Proved of the ordinary merge,** for any number of cameras, any batch size and any times, through the tree, the buffers, both widths of key and the change from one to the other:
 - Merging `ListSource`s gives exactly the stable sort of the streams laid end to end. So each sighting comes out once, unchanged and with its own camera.
 - That merge fails if a stream runs backwards, and only then. It always comes to an end.
 - Short batches, failed reads and junk left in a batch change neither the timeline nor whether it fails, for a caller who tries again.
 - Neither kind of merge panics, as long as cameras × batch size is at most 2^55.
 
-**Proved whatever a source does,** about the sightings that it has delivered:
+**Proved of the ordinary merge whatever a source does,** about the sightings that it has delivered:
 - The entries so far are in order, and are the start of each camera's stream and nothing else. That holds after a failure too.
 - The timeline only ends once every source has ended, and then it's the stable sort and no stream ran backwards.
 - The merger's `RanBackwards` has the camera, photo and times of that camera's first step back, and every later call fails with it too.
@@ -74,17 +166,30 @@ The buffers take 16 bytes × cameras × batch size, with the batch size rounded 
 
 The first list is in proved.stet, and most of the second is on `Merger` in timeline.stet. stable_sort.stet says what a stable sort is.
 
+**Proved of a salvage,** for any streams, corrections and batches, whichever reads fail and whichever cameras are given up on:
+- It's refused just when a correction is wrong, and the failure names such a correction and its fault.
+- Each camera's findings are the start of its stream, in order, with each sighting once and as it was recorded. When the salvage ends, they're all that the camera delivered, which is its whole stream unless it was given up on.
+- Each sighting is corrected, kept or set aside, and marked doubtful, just as described above.
+- The entries so far are in order, and at the end they're the stable sort of the kept sightings.
+- The summary lists just the cameras that it should, in order and with the right counts. It says whole just when the salvage has ended with none listed, and then every sighting is an entry.
+- `failed_camera()` names a camera just when the latest `next()` failed and nothing has been given up on since. Giving up is refused just when it names none, and then changes nothing. Otherwise it ends that camera's stream and no other, and that buffer is never refilled.
+- If the source's reads return, so does `next()`. It only panics if a source reports more sightings than its batch holds, or a count of one camera's sightings overflows an Int.
+
+These are on `Salvage` in salvage.stet, and in proved.stet. salvage_rules.stet says what should become of each sighting.
+
 **Where the proofs stop:**
 - They cover a loop that calls `next()`. Stet's own `for` and `list()` are only tested.
 - They say nothing of running out of memory.
 - For a source of your own, what it "has delivered" is what it wrote to the batch and counted, when its buffer was refilled. To tie that to your data, give the source an `unread_sightings`, as `ListSource` does, and `stet prove` holds your `read_batch` to it.
-- Stet proves generic code for each type that it's used with. So a program that imports this proves some of the merger's claims again for its own sources, which takes 15 to 30 s the first time.
+- Stet proves generic code for each type that it's used with. So a program that imports this proves some of the merger's claims again for its own sources, which takes 15 to 30 s the first time. The same goes for a salvage's.
 
 **Only tested:**
 - That a key plays exactly one match for each level over a whole run. The test counts them in the tree alone, for up to 4,097 streams. That a match compiles to one comparison isn't checked at all.
-- That memory doesn't depend on the streams' length, and that nothing is allocated after the first entry.
-- That twenty million sightings merge in seconds.
+- That memory doesn't depend on the streams' length, or on how much a salvage sets aside, and that a merger allocates nothing after the first entry.
+- That twenty million sightings merge, or are salvaged, in seconds.
 - That a source is only read to refill its buffer, that its failure reaches the caller, and in just which call each read and each failure comes. The merger is compared call by call with a plain one, on generated streams of up to 70 cameras, and on a few merges of 2,049 to 4,097.
+- That `failed_camera()` names the very camera whose read failed, in both kinds of merge. For the ordinary merge, when it names none is only tested too.
+- That a salvage only reads a source to refill its buffer, and passes its failure on unchanged. It's compared with a plain one on generated surveys of up to 40 cameras, and on two of about 4,000.
 
 Other tests compare the timeline with std's own stable sort, which checks the proofs' definition of one.
 
