@@ -164,6 +164,7 @@ pub fn salvage_patchy(
   }
 
   // `sift` is let off here and below for its counts, which would overflow after 2^63 sightings.
+  // `stet prove` says that `Buffers.new` isn't needed, but it is, for a batch size above 2^62.
   claim never panics except [Buffers.new, sieve.Sieve.sift]
 
   sources = streams.map(stream => PatchySource { source: ListSource.new(stream) })
