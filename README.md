@@ -146,7 +146,7 @@ A salvage uses the same buffers and tree, always with 128-bit keys and without p
 
     stet build bench/salvage.stet -o tmp/salvage && tmp/salvage
 
-That salvages 20 million sightings from 4,000 cameras twice, first setting nearly all of them aside and then with a correction for each camera. Each run takes 1 to 1.5 s, and the program peaks at 3.5 MB. `tmp/salvage 500` and `tmp/salvage 100000` take the same memory.
+That salvages 20 million sightings from 4,000 cameras twice, first setting nearly all of them aside and then with a correction for each camera. Each run takes 1 to 1.5 s, and the program peaks at 3.5 MB. `tmp/salvage 500` and `tmp/salvage 100000` take the same memory. Times that interleave at random take about 2.5 s, or 4 s with a million corrections.
 
 ## What's proved, and what isn't
 **Proved of the ordinary merge,** for any number of cameras, any batch size and any times, through the tree, the buffers, both widths of key and the change from one to the other:
