@@ -6,6 +6,7 @@ import ./corrections
 import ./merge { Merge }
 import ./salvage
 import ./sieve
+import ./span
 import ./stable_sort {
   end_to_end, entries_for, from_camera, is_in_order, is_stable_sort, runs_forwards,
 }
@@ -179,6 +180,9 @@ pub Merger<S: Source + Owned> is Iterator {
     next
   }
 }
+
+// An ordinary merge of just a span of time.
+pub type SpanMerger<S: Source + Owned> = span.SpanMerger<S>
 
 // The second kind of merge, which carries on past bad clocks, and what it takes and hands out.
 pub type Salvage<S: Source + Owned> = salvage.Salvage<S>

@@ -1,0 +1,109 @@
+// Worked examples of a merge with a span, through the names that a caller has.
+
+import timeline { BatchSize, Entry, ListSource, Merger, RanBackwards, Sighting, Source, SpanMerger }
+
+// Each photo's number is its position.
+fn source_of(times: [Int]) -> ListSource {
+  ListSource.new(List.filled_by(times.size, position => Sighting {
+    time: times[position],
+    photo: u32(position),
+    species: 7,
+    animals: 2,
+  }))
+}
+
+fn span_of(
+  times: List<List<Int>>,
+  batch_size: BatchSize,
+  first: Int? = none,
+  last: Int? = none,
+) -> SpanMerger<ListSource> {
+  SpanMerger.new(times.map(source_of), first, last, batch_size)
+}
+
+// Each entry is written as "camera:time".
+fn written(entries: [Entry]) -> Text {
+  entries.map(entry => "{entry.camera}:{entry.sighting.time}").join(" ")
+}
+
+const survey: List<List<Int>> = [[10, 20, 30, 40], [20, 30, 35], [5, 50]]
+
+test "a span includes both its ends, and then stays ended" {
+  var merger = span_of(survey, each(1, 2, 32), first: 20, last: 30), entries = List<Entry>()
+  while merger.next() is some(entry) { entries.push(entry) }
+  expect written(entries) == "0:20 1:20 0:30 1:30"
+  for _ in 0..3 { expect merger.next() is none }
+}
+
+test "either end can be left out, or both can be the same instant" {
+  batch_size = each(1, 2, 32)
+  expect written(span_of(survey, batch_size, first: 35).list()) == "1:35 0:40 2:50"
+  expect written(span_of(survey, batch_size, last: 10).list()) == "2:5 0:10"
+  expect written(span_of(survey, batch_size, first: 30, last: 30).list()) == "0:30 1:30"
+}
+
+test "a span with no sightings in it is empty" {
+  batch_size = each(1, 2, 32)
+  (first, last) = each((21, 29), (60, 70), (-5, 4))
+  expect span_of(survey, batch_size, first, last).list().is_empty()
+  expect span_of([], batch_size, first: 20, last: 30).list().is_empty()
+}
+
+test "a span can be at the smallest or largest time" {
+  (least, most, batch_size) = (Int.min_value(), Int.max_value(), each(1, 2, 32))
+  times: List<List<Int>> = [[least, 0, most, most], [], [least, most]]
+  expect written(span_of(times, batch_size, most, most).list()) == "0:{most} 0:{most} 2:{most}"
+  expect written(span_of(times, batch_size, least, least).list()) == "0:{least} 2:{least}"
+
+  everything = Merger.new(times.map(source_of), batch_size).list()
+  expect everything.size == 6
+  expect span_of(times, batch_size, least, most).list() == everything
+  expect span_of(times, batch_size).list() == everything
+}
+
+data NoSignal {}
+
+// Fails once, at the read that's numbered `failing_read`, counting from 1.
+type FlakySource { source: ListSource, failing_read: Int?, reads: Int = 0 }
+
+FlakySource is Source {
+  fn read_batch(edit self, edit batch: [Sighting]) -> Size fails NoSignal {
+    @reads += 1
+    if @reads == @failing_read { fail NoSignal {} }
+    @source.read_batch(edit batch)
+  }
+}
+
+test "a failed read is passed on and can be retried, before, in or after the span" {
+  (failing_read, entries_before) = each((2, 0), (3, 1), (5, 4))
+  sources = List.filled_by(survey.size, camera => FlakySource {
+    source: source_of(survey[camera]),
+    failing_read: if camera == 0 { failing_read } else { none },
+  })
+
+  var merger = SpanMerger.new(sources, first: 20, last: 30, batch_size: 1), entries = List<Entry>()
+  for _ in 0..entries_before { entries.push(merger.next() else panic("it ended early")) }
+  expect merger.next() fails NoSignal {}
+  expect merger.failed_camera() == 0
+  while merger.next() is some(entry) { entries.push(entry) }
+  expect written(entries) == "0:20 1:20 0:30 1:30"
+  expect merger.failed_camera() is none
+}
+
+// A step back to 25 hides a sighting in the span, and one to 45 doesn't.
+test "a step back after the span is reported in place of the end" {
+  time = each(25, 45)
+  var merger = span_of([[10, 20, 40, 50, time], [30]], each(1, 2, 32), first: 20, last: 30)
+  for expected in [20, 30] { expect merger.next()?.sighting.time == expected }
+  for _ in 0..3 {
+    expect merger.next() fails RanBackwards { camera: 0, photo: 4, previous_time: 50, .. }
+  }
+}
+
+test "a step back before the span stops the merge there" {
+  var merger = span_of([[20], [10, 5, 25]], each(1, 2, 32), first: 20, last: 30)
+  for _ in 0..3 {
+    expect merger.next() fails RanBackwards { camera: 1, photo: 1, previous_time: 10, time: 5 }
+    expect merger.failed_camera() is none
+  }
+}
