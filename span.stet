@@ -8,6 +8,15 @@ import ./timeline { BatchSize, Entry, Merger, RanBackwards, Source, default_batc
 // An iterator over the part of the timeline from `first` to `last`, with both included.
 pub unique type SpanMerger<S: Source + Owned> { merger: Merger<S>, first: Int, last: Int }
 
+// A span's first time was later than its last.
+pub data BadSpan { first: Int, last: Int }
+
+BadSpan is Shown {
+  fn text(self) -> Text {
+    "a span's first time, {@first}, is later than its last, {@last}"
+  }
+}
+
 // Takes one source for each camera, in camera order. An end that's left out is no limit. Nothing is
 // read until an entry is asked for.
 pub fn SpanMerger.new(
@@ -15,12 +24,10 @@ pub fn SpanMerger.new(
   first: Int? = none,
   last: Int? = none,
   batch_size: BatchSize = default_batch_size,
-) -> SpanMerger<S> {
-  SpanMerger {
-    merger: Merger.new(sources, batch_size),
-    first: first else Int.min_value(),
-    last: last else Int.max_value(),
-  }
+) -> SpanMerger<S> fails BadSpan {
+  (earliest, latest) = (first else Int.min_value(), last else Int.max_value())
+  if earliest > latest { fail BadSpan { first: earliest, last: latest } }
+  SpanMerger { merger: Merger.new(sources, batch_size), first: earliest, last: latest }
 }
 
 // The camera whose read made the latest call of `next` fail, if any did.

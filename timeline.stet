@@ -181,8 +181,9 @@ pub Merger<S: Source + Owned> is Iterator {
   }
 }
 
-// An ordinary merge of just a span of time.
+// An ordinary merge of just a span of time, and how it refuses one.
 pub type SpanMerger<S: Source + Owned> = span.SpanMerger<S>
+pub type BadSpan = span.BadSpan
 
 // The second kind of merge, which carries on past bad clocks, and what it takes and hands out.
 pub type Salvage<S: Source + Owned> = salvage.Salvage<S>

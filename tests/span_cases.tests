@@ -1,6 +1,8 @@
 // Worked examples of a merge with a span, through the names that a caller has.
 
-import timeline { BatchSize, Entry, ListSource, Merger, RanBackwards, Sighting, Source, SpanMerger }
+import timeline {
+  BadSpan, BatchSize, Entry, ListSource, Merger, RanBackwards, Sighting, Source, SpanMerger,
+}
 
 // Each photo's number is its position.
 fn source_of(times: [Int]) -> ListSource {
@@ -59,6 +61,28 @@ test "a span can be at the smallest or largest time" {
   expect everything.size == 6
   expect span_of(times, batch_size, least, most).list() == everything
   expect span_of(times, batch_size).list() == everything
+}
+
+data Unreadable {}
+
+Unreadable is Source {
+  fn read_batch(edit self, edit _batch: [Sighting]) -> Size fails nothing {
+    panic("a source was read")
+  }
+}
+
+test "a span that ends before it begins is refused, and nothing is read" {
+  sources = List.filled(each(0, 3), Unreadable {})
+  expect SpanMerger.new(sources, first: 31, last: 30) fails BadSpan { first: 31, last: 30 }
+  expect SpanMerger.new(sources, Int.max_value(), Int.min_value()) fails BadSpan { .. }
+}
+
+expect "{BadSpan { first: 31, last: 30 }}" == "a span's first time, 31, is later than its last, 30"
+
+test "one end alone is never refused, and nothing is read until an entry is asked for" {
+  time = each(Int.min_value(), Int.max_value())
+  expect SpanMerger.new([Unreadable {}], first: time).failed_camera() is none
+  expect SpanMerger.new([Unreadable {}], last: time).failed_camera() is none
 }
 
 data NoSignal {}
