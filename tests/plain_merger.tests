@@ -2,7 +2,7 @@
 // covers when each source is read and when each failure comes, as well as the timeline.
 
 import random
-import timeline { BatchSize, Entry, Merger, RanBackwards, Sighting, Source }
+import timeline { BatchSize, Entry, Merger, RanBackwards, Sighting, Source, SpanMerger }
 
 // Fails before every read, so that each read shows among the merger's answers.
 type Announcer { camera: Int, left: Deque<Sighting>, rng: random.Rng, has_announced: Bool = false }
@@ -161,4 +161,59 @@ test "thousands of cameras, with failed reads, a leap and a step back" {
   if leap is :partway { times[cameras - 1] = [1, 50, Int.max_value()] }
   if steps_back { times[cameras - 2] = [2, 90, 89, 95] }
   expect_same_answers(times, 2)
+}
+
+fn is_outside(answer: Answer, first: Int?, last: Int?) -> Bool {
+  :entry(entry) = answer else return false
+  (first is some(start) and entry.sighting.time < start)
+    or (last is some(end) and entry.sighting.time > end)
+}
+
+// A span's answers are the full timeline's, reads and failures included, less the entries outside.
+fn expect_same_answers_in_span(
+  times: List<List<Int>>,
+  first: Int?,
+  last: Int?,
+  batch_size: BatchSize,
+) {
+  sources = List.filled_by(times.size, camera => announcer(camera, times[camera]))
+  if first is some(start) and last is some(end) and start > end {
+    expect SpanMerger.new(sources, first, last, batch_size) fails timeline.BadSpan { .. }
+    return
+  }
+
+  var plain = sources.map(source => PlainCamera { source })
+  var merger = SpanMerger.new(sources, first, last, batch_size), final_answers = 0
+  while final_answers < 3 {
+    expected = answer_of(() => plain_next(edit plain, batch_size))
+    if is_outside(expected, first, last) { continue }
+    expect answer_of(() => merger.next()) == expected
+    expect merger.failed_camera() == if expected is :reading(read) { read.camera } else { none }
+    if expected is :ended | :backwards(_) { final_answers += 1 }
+  }
+}
+
+test "any span of any streams, sorted or not" (
+  times: List<List<Int>>,
+  first: Int?,
+  last: Int?,
+  batch_size: SmallBatch,
+  sorts: Bool,
+) {
+  streams = if sorts { times.map(stream => stream.sorted()) } else { times }
+  expect_same_answers_in_span(streams, first, last, batch_size)
+}
+
+test "a span whose ends are sightings' own times, among ties, leaps and steps back" (
+  seed: Int,
+  start: Int,
+  cameras: CameraCount,
+  batch_size: SmallBatch,
+  may_step_back: Bool,
+) {
+  var rng = random.new(seed)
+  times = List.filled_by(cameras, _ => wandering_times(edit rng, start, may_step_back))
+  all_times = times.flat_map(stream => stream)
+  (one, other) = (rng.choice(all_times) else start, rng.choice(all_times) else start)
+  expect_same_answers_in_span(times, min(one, other), max(one, other), batch_size)
 }
