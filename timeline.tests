@@ -324,6 +324,19 @@ test "four thousand cameras take 2 MB for their buffers, and little else" {
     <= sources + buffers + 4000 * 60 + 1024
 }
 
+test "a span takes the same memory as a short merge with none, however much is outside it" {
+  (cameras, batch_size) = each((1, 1), (17, 5), (300, 32))
+  (gap, first) = each((1, 0), (1, 200), (1, 390), (1 << 54, 200 << 54))
+  var count = 0
+  bytes = sim.bytes_allocated(() => {
+    sources = List.filled(cameras, Ticker { left: 400, gap })
+    count = SpanMerger.new(sources, first, first + 9 * gap, batch_size).count()
+  })
+
+  expect count == cameras * 10
+  expect bytes == bytes_to_merge(cameras, Ticker { left: 1, gap }, batch_size)
+}
+
 // Every sighting after a camera's first is set aside if `gap` is negative.
 fn bytes_to_salvage(cameras: Size, source: Ticker, batch_size: BatchSize) -> Int {
   fixes = List.filled_by(cameras, camera => Correction { camera, position: 1, shift: 0 })
