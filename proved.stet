@@ -6,10 +6,10 @@ import ./buffers { Buffers }
 import ./salvage_rules {
   as_recorded, camera_of, fault_in, findings_of, follow_the_rules, kept_streams, timeline_of,
 }
-import ./stable_sort { end_to_end, is_stable_sort, runs_forwards }
+import ./stable_sort { end_to_end, in_span, is_stable_sort, runs_forwards }
 import ./timeline {
-  BadCorrection, BatchSize, Correction, Entry, Finding, ListSource, Merger, RanBackwards, Salvage,
-  Sighting, Source, Summary,
+  BadCorrection, BadSpan, BatchSize, Correction, Entry, Finding, ListSource, Merger, RanBackwards,
+  Salvage, Sighting, Source, SpanMerger, Summary,
 }
 
 // The three rules of SPEC.md, from the caller's lists to the last entry.
@@ -78,6 +78,36 @@ pub fn merge_patchy(streams: List<List<Sighting>>, batch_size: BatchSize) -> Lis
   entries
 }
 
+// A span's rules, from the caller's lists to the last entry, whatever the batches and failed reads.
+pub fn merge_span_patchy(
+  streams: List<List<Sighting>>,
+  first: Int?,
+  last: Int?,
+  batch_size: BatchSize,
+) -> List<Entry> fails BadSpan | RanBackwards {
+  spec is_refused = first is some(start) and last is some(end) and start > end
+  claim (fails BadSpan(_)) == is_refused
+  claim fails == (is_refused or any stream in streams { not runs_forwards(stream) })
+  claim if succeeds {
+    is_stable_sort(result, in_span(end_to_end(streams), first, last))
+  }
+
+  claim never panics except [Buffers.new]
+
+  sources = streams.map(stream => PatchySource { source: ListSource.new(stream) })
+  var merger = SpanMerger.new(sources, first, last, batch_size), entries = List<Entry>()
+  loop {
+    invariant entries == merger.entries() and merger.streams().size == streams.size
+    invariant every camera, stream in streams { merger.whole_stream(camera) == stream }
+
+    next = merger.next() catch NoSignal(_) { continue }
+    entries.push(next else break)
+  }
+
+  prove merger.streams() == streams
+  entries
+}
+
 // This one needn't even have a stream in mind, or report a count that fits its batch.
 pub data AnySource {}
 
@@ -103,6 +133,14 @@ pub fn merger_of_anything(
 pub fn next_of_anything(edit merger: Merger<AnySource>) -> Entry? fails RanBackwards | NoSignal {
   claim never panics except [buffers.refuse_count]
   claim terminates
+
+  merger.next()
+}
+
+// The same for a span. This call needn't end, since a source may go on forever outside the span.
+pub fn span_next_of_anything(edit merger: SpanMerger<AnySource>) -> Entry?
+    fails RanBackwards | NoSignal {
+  claim never panics except [buffers.refuse_count]
 
   merger.next()
 }

@@ -35,6 +35,14 @@ pub spec fn from_camera(entries: [Entry], camera: Int) -> List<Entry> {
   entries.filter(entry => entry.camera == camera)
 }
 
+// The entries from time `first` to time `last`, with both included. A missing end is no limit.
+pub spec fn in_span(entries: [Entry], first: Int?, last: Int?) -> List<Entry> {
+  entries.filter(entry => {
+    (if first is some(start) { start <= entry.sighting.time } else { true })
+      and (if last is some(end) { entry.sighting.time <= end } else { true })
+  })
+}
+
 // In order of time, and at one time in order of camera.
 pub spec fn is_in_order(entries: [Entry]) -> Bool {
   every j in 0..entries.size {
@@ -98,6 +106,38 @@ proof fn last_camera_comes_last(entries: [Entry], camera: Int, time: Int) {
       prove at_time(from_camera(rest, camera), time).size == 0
     }
   }
+}
+
+// A span of the stable sort is the stable sort of the sightings in that span.
+pub proof fn span_of_a_stable_sort(entries: [Entry], original: [Entry], first: Int?, last: Int?) {
+  require is_in_order(entries), is_stable_sort(entries, original)
+  claim is_stable_sort(in_span(entries, first, last), in_span(original, first, last))
+
+  span_is_in_order(entries, first, last)
+  prove every time: Int {
+    at_time(in_span(entries, first, last), time) == at_time(in_span(original, first, last), time)
+  } by {
+    prove at_time(entries, time) == at_time(original, time)
+    span_at_time(entries, first, last, time)
+    span_at_time(original, first, last, time)
+  }
+}
+
+proof fn span_is_in_order(entries: [Entry], first: Int?, last: Int?) {
+  require is_in_order(entries)
+  decreases entries.size
+  claim is_in_order(in_span(entries, first, last))
+
+  if entries.last() is some(latest) {
+    rest = entries[..entries.size - 1]
+    span_is_in_order(rest, first, last)
+    prove entries == rest + [latest]
+    prove every entry in in_span(rest, first, last) { may_follow(latest, entry) }
+  }
+}
+
+proof fn span_at_time(entries: [Entry], first: Int?, last: Int?, time: Int) {
+  claim at_time(in_span(entries, first, last), time) == in_span(at_time(entries, time), first, last)
 }
 
 // If no camera has more entries than sightings, nor do the first `count` cameras together.
