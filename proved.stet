@@ -92,6 +92,17 @@ pub fn merge_span_patchy(
     is_stable_sort(result, in_span(end_to_end(streams), first, last))
   }
 
+  // Nobody is told that a camera saw nothing when it did, or shown a sighting from other dates.
+  claim if succeeds {
+    every camera, stream in streams {
+      every sighting in stream {
+        is_too_early = first is some(start) and sighting.time < start
+        is_too_late = last is some(end) and sighting.time > end
+        result.has(Entry { camera, sighting }) == not (is_too_early or is_too_late)
+      }
+    }
+  }
+
   claim never panics except [Buffers.new]
 
   sources = streams.map(stream => PatchySource { source: ListSource.new(stream) })
@@ -105,6 +116,8 @@ pub fn merge_span_patchy(
   }
 
   prove merger.streams() == streams
+  proof stable_sort.has_the_same_entries(entries, in_span(end_to_end(streams), first, last))
+  proof stable_sort.has_every_sighting(streams)
   entries
 }
 

@@ -140,6 +140,24 @@ proof fn span_at_time(entries: [Entry], first: Int?, last: Int?, time: Int) {
   claim at_time(in_span(entries, first, last), time) == in_span(at_time(entries, time), first, last)
 }
 
+pub proof fn has_every_sighting(streams: [List<Sighting>]) {
+  require streams.size <= Int.max_value()
+  decreases streams.size
+  claim every camera, stream in streams {
+    every sighting in stream { end_to_end(streams).has(Entry { camera, sighting }) }
+  }
+
+  if streams.size > 0 { has_every_sighting(streams[..streams.size - 1]) }
+}
+
+pub proof fn has_the_same_entries(entries: [Entry], original: [Entry]) {
+  require is_stable_sort(entries, original)
+  claim every entry: Entry { entries.has(entry) == original.has(entry) } by {
+    prove at_time(entries, entry.sighting.time).has(entry) == entries.has(entry)
+    prove at_time(original, entry.sighting.time).has(entry) == original.has(entry)
+  }
+}
+
 // If no camera has more entries than sightings, nor do the first `count` cameras together.
 pub proof fn has_no_extra_entries(entries: [Entry], streams: [List<Sighting>], count: Int) {
   require 0 <= count <= streams.size <= Int.max_value()
