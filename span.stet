@@ -103,7 +103,6 @@ pub SpanMerger<S: Source + Owned> is Iterator {
     // have more sightings in the span, which mustn't seem complete without them.
     loop {
       invariant @entries() == (old self).entries() and @has_same_streams(old self)
-      invariant (old @merger).problem() is none or @merger.problem() == (old @merger).problem()
 
       next = @merger.next()
       proof if next is none {

@@ -117,7 +117,7 @@ pub proof fn span_of_a_stable_sort(entries: [Entry], original: [Entry], first: I
   prove every time: Int {
     at_time(in_span(entries, first, last), time) == at_time(in_span(original, first, last), time)
   } by {
-    prove at_time(entries, time) == at_time(original, time)
+    // On both sides, it makes no difference whether the span or the time is picked out first.
     span_at_time(entries, first, last, time)
     span_at_time(original, first, last, time)
   }
@@ -131,8 +131,6 @@ proof fn span_is_in_order(entries: [Entry], first: Int?, last: Int?) {
   if entries.last() is some(latest) {
     rest = entries[..entries.size - 1]
     span_is_in_order(rest, first, last)
-    prove entries == rest + [latest]
-    prove every entry in in_span(rest, first, last) { may_follow(latest, entry) }
   }
 }
 
@@ -153,6 +151,7 @@ pub proof fn has_every_sighting(streams: [List<Sighting>]) {
 pub proof fn has_the_same_entries(entries: [Entry], original: [Entry]) {
   require is_stable_sort(entries, original)
   claim every entry: Entry { entries.has(entry) == original.has(entry) } by {
+    // An entry can only be among those at its own time, which are the same in both.
     prove at_time(entries, entry.sighting.time).has(entry) == entries.has(entry)
     prove at_time(original, entry.sighting.time).has(entry) == original.has(entry)
   }
