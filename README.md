@@ -1,6 +1,6 @@
 # timeline
 
-A package that merges camera traps' time-ordered streams of sightings into one timeline. The result is what a stable sort of all the streams would give, laid end to end in camera order, but the streams are only read a small batch at a time. An ordinary merge stops at a bad clock. A [salvage](#salvaging-a-survey) carries on past bad clocks and dead cards, and says what it left out.
+A package that merges camera traps' time-ordered streams of sightings into one timeline. The result is what a stable sort of all the streams would give, laid end to end in camera order, but the streams are only read a small batch at a time. An ordinary merge stops at a bad clock, and can give just a [span of dates](#merging-a-span-of-dates). A [salvage](#salvaging-a-survey) carries on past bad clocks and dead cards, and says what it left out.
 
 Add it to your program with `stet add PATH/TO/THIS/FOLDER forest/timeline`.
 
@@ -40,6 +40,37 @@ If a source reads from another merger, catch that merger's `RanBackwards` and fa
 demo/main.stet shows how to write a source, and what a camera with a reset clock looks like:
 
     stet build demo/main.stet -o tmp/demo && tmp/demo
+
+## Merging a span of dates
+A `SpanMerger` is an ordinary merge that gives only the entries from a first time to a last, with both included.
+
+```stet
+import forest/timeline { ListSource, Sighting, SpanMerger }
+
+fn card(times: [Int]) -> ListSource {
+  ListSource.new(times.map(time => Sighting { time, photo: 0, species: 7, animals: 1 }))
+}
+
+fn main() {
+  cards = [card([10, 20, 30, 40]), card([20, 30, 35]), card([5, 50])]
+  for entry in SpanMerger.new(cards, first: 20, last: 30) {
+    Console.print("time {entry.sighting.time}: camera {entry.camera}")
+  }
+}
+```
+```text
+time 20: camera 0
+time 20: camera 1
+time 30: camera 0
+time 30: camera 1
+```
+
+| Name | What it is |
+|-|-|
+| `SpanMerger.new(sources, first = none, last = none, batch_size = 32)` | An iterator over the entries in the span. Leave out an end for no limit on that side. Failures, retries and `failed_camera()` are as for a `Merger`. |
+| `BadSpan` | How `SpanMerger.new` fails if `first` is later than `last`, before anything is read. It has both times. Equal times are fine, and mean that one instant. |
+
+**Every source is still read to its end.** A camera with the times 10, 20, 50, 25 has a sighting between 20 and 30 that only shows after 50, so the span isn't known to be complete until then. A step back or a failed read is reported wherever it is, even after the span's last entry. So a span takes about as long as the whole merge, and doesn't end if a source never does.
 
 ## Salvaging a survey
 A `Salvage` takes the same sources, and hands out every sighting that they deliver, either as an entry or as set aside. Run it, see what was left out, correct the clocks, and run it again on fresh sources.
@@ -142,6 +173,12 @@ That merges 20 million evenly spread sightings and checks each entry, in about 0
 
 The buffers take 16 bytes × cameras × batch size, with the batch size rounded up to a power of two. That's 2 MB for 4,000 cameras at the default. The rest of the merger takes about 1 KB and under 60 bytes a camera, not counting your sources. Larger batches mean fewer reads but more cache misses: the second benchmark takes about a quarter longer with batches of 256.
 
+A span takes the same memory as a merge without one.
+
+    stet build bench/span.stet -o tmp/span && tmp/span
+
+That picks 40,000 entries out of 20 million sightings in under a second, and peaks at 2.2 MB. `tmp/span 100000` has twenty times as many sightings, in the same memory.
+
 A salvage uses the same buffers and tree, always with 128-bit keys and without playing ahead.
 
     stet build bench/salvage.stet -o tmp/salvage && tmp/salvage
@@ -149,13 +186,13 @@ A salvage uses the same buffers and tree, always with 128-bit keys and without p
 That salvages 20 million sightings from 4,000 cameras twice, first setting nearly all of them aside and then with a correction for each camera. Each run takes 1 to 1.5 s, and the program peaks at 3.5 MB. `tmp/salvage 500` and `tmp/salvage 100000` take the same memory. Times that interleave at random take about 2.5 s, or 4 s with a million corrections.
 
 ## What's proved, and what isn't
-**Proved of the ordinary merge,** for any number of cameras, any batch size and any times, through the tree, the buffers, both widths of key and the change from one to the other:
+**Proved of the ordinary merge with no span,** for any number of cameras, any batch size and any times, through the tree, the buffers, both widths of key and the change from one to the other:
 - Merging `ListSource`s gives exactly the stable sort of the streams laid end to end. So each sighting comes out once, unchanged and with its own camera.
 - That merge fails if a stream runs backwards, and only then. It always comes to an end.
 - Short batches, failed reads and junk left in a batch change neither the timeline nor whether it fails, for a caller who tries again.
 - Neither kind of merge panics, as long as cameras × batch size is at most 2^55.
 
-**Proved of the ordinary merge whatever a source does,** about the sightings that it has delivered:
+**Proved of that merge whatever a source does,** about the sightings that it has delivered:
 - The entries so far are in order, and are the start of each camera's stream and nothing else. That holds after a failure too.
 - The timeline only ends once every source has ended, and then it's the stable sort and no stream ran backwards.
 - The merger's `RanBackwards` has the camera, photo and times of that camera's first step back, and every later call fails with it too.
@@ -165,6 +202,14 @@ That salvages 20 million sightings from 4,000 cameras twice, first setting nearl
 - Once the tree is built, a call of `next()` makes at most one climb above the groups and two within one. Each climb plays one match for each of its levels.
 
 The first list is in proved.stet, and most of the second is on `Merger` in timeline.stet. stable_sort.stet says what a stable sort is.
+
+**Proved of a merge with a span,** for any streams, span and batches, and for a caller who tries failed reads again:
+- It's refused just when the first time is later than the last, and the failure has both.
+- The entries so far are just those of the full timeline so far that lie in the span, in the same order. At the end they're the stable sort of the sightings in the span, so none of those is missing and there are no others.
+- It only ends once every source has ended. It fails with `RanBackwards` if a stream runs backwards, inside the span or not, and only then.
+- Once its buffers are made, it only panics if a source reports more sightings than its batch holds.
+
+These are on `SpanMerger` in span.stet, and in proved.stet.
 
 **Proved of a salvage,** for any streams, corrections and batches, whichever reads fail and whichever cameras are given up on:
 - It's refused just when a correction is wrong, and the failure names such a correction and its fault.
@@ -185,10 +230,11 @@ These are on `Salvage` in salvage.stet, and in proved.stet. salvage_rules.stet s
 
 **Only tested:**
 - That a key plays exactly one match for each level over a whole run. The test counts them in the tree alone, for up to 4,097 streams. That a match compiles to one comparison isn't checked at all.
-- That memory doesn't depend on the streams' length, or on how much a salvage sets aside, and that a merger allocates nothing after the first entry.
+- That memory doesn't depend on the streams' length, on how much lies outside a span or on how much a salvage sets aside, and that a merger allocates nothing after the first entry.
 - That twenty million sightings merge, or are salvaged, in seconds.
 - That a source is only read to refill its buffer, that its failure reaches the caller, and in just which call each read and each failure comes. The merger is compared call by call with a plain one, on generated streams of up to 70 cameras, and on a few merges of 2,049 to 4,097.
 - That `failed_camera()` names the very camera whose read failed, in both kinds of merge. For the ordinary merge, when it names none is only tested too.
+- That a merge with a span comes to an end when its sources do, and that a refused span reads nothing. It's also compared call by call with the plain merger, for its reads, its failures and `failed_camera()`.
 - That a salvage only reads a source to refill its buffer, and passes its failure on unchanged. It's compared with a plain one on generated surveys of up to 40 cameras, and on two of about 4,000.
 
 Other tests compare the timeline with std's own stable sort, which checks the proofs' definition of one.
