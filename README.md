@@ -186,20 +186,19 @@ A salvage uses the same buffers and tree, always with 128-bit keys and without p
 That salvages 20 million sightings from 4,000 cameras twice, first setting nearly all of them aside and then with a correction for each camera. Each run takes 1 to 1.5 s, and the program peaks at 3.5 MB. `tmp/salvage 500` and `tmp/salvage 100000` take the same memory. Times that interleave at random take about 2.5 s, or 4 s with a million corrections.
 
 ## What's proved, and what isn't
-**Proved of the ordinary merge with no span,** for any number of cameras, any batch size and any times, through the tree, the buffers, both widths of key and the change from one to the other:
+**Proved of the ordinary merge with no span,** for any number of cameras, any batch size and any times:
 - Merging `ListSource`s gives exactly the stable sort of the streams laid end to end. So each sighting comes out once, unchanged and with its own camera.
 - That merge fails if a stream runs backwards, and only then. It always comes to an end.
 - Short batches, failed reads and junk left in a batch change neither the timeline nor whether it fails, for a caller who tries again.
-- Neither kind of merge panics, as long as cameras × batch size is at most 2^55.
+- It doesn't panic, even with short batches and failed reads, as long as cameras × batch size is at most 2^55.
 
 **Proved of that merge whatever a source does,** about the sightings that it has delivered:
 - The entries so far are in order, and are the start of each camera's stream and nothing else. That holds after a failure too.
 - The timeline only ends once every source has ended, and then it's the stable sort and no stream ran backwards.
-- The merger's `RanBackwards` has the camera, photo and times of that camera's first step back, and every later call fails with it too.
+- The merger's own `RanBackwards` has the camera, photo and times of that camera's first step back, and every later call fails with it too.
 - A buffer is only refilled when it's empty, and never after its source's end. A refill reads once, and fails just when that read does.
 - If the source's reads return, so does `next()`. It only panics if a source reports more sightings than its batch holds.
-- The sentinel is never replaced, each slot fits in a short key, and slots are in camera order.
-- Once the tree is built, a call of `next()` makes at most one climb above the groups and two within one. Each climb plays one match for each of its levels.
+- The tree is built once. After that, a call of `next()` plays at most two matches for each level of the tree. A match picks the earlier of two sightings.
 
 The first list is in proved.stet, and most of the second is on `Merger` in timeline.stet. stable_sort.stet says what a stable sort is.
 
@@ -225,18 +224,22 @@ These are on `Salvage` in salvage.stet, and in proved.stet. salvage_rules.stet s
 **Where the proofs stop:**
 - They cover a loop that calls `next()`. Stet's own `for` and `list()` are only tested.
 - They say nothing of running out of memory.
-- For a source of your own, what it "has delivered" is what it wrote to the batch and counted, when its buffer was refilled. To tie that to your data, give the source an `unread_sightings`, as `ListSource` does, and `stet prove` holds your `read_batch` to it.
+- They don't cover mistakes in a source of your own. What it "has delivered" is the part of the batch that it counted, in the reads that succeeded.
+  - **Whatever a failed read wrote is ignored, so the source has to offer those sightings again.** If it doesn't, they're lost with no warning, and a salvage can still be called whole.
+  - If it counts sightings that it didn't write, the timeline can have blank or repeated ones, with no error.
+  - To rule out both, give the source an `unread_sightings`, as `ListSource` does, and run `stet prove`, which holds your `read_batch` to it.
+- What they say of `RanBackwards` is about the merger's own. If a source fails with that type, it's passed on and retried like any other failed read, whichever camera it names.
 - Stet proves generic code for each type that it's used with. So a program that imports this proves some of the merger's claims again for its own sources, which takes 15 to 30 s the first time. The same goes for a salvage's.
 
 **Only tested:**
-- That a key plays exactly one match for each level over a whole run. The test counts them in the tree alone, for up to 4,097 streams. That a match compiles to one comparison isn't checked at all.
+- That each sighting plays exactly one match for each level over a whole run. The test counts them in the tree alone, for up to 4,097 streams. That a match compiles to one comparison isn't checked at all.
 - That memory doesn't depend on the streams' length, on how much lies outside a span or on how much a salvage sets aside, and that a merger allocates nothing after the first entry.
 - That twenty million sightings merge, or are salvaged, in seconds.
-- That a source is only read to refill its buffer, that its failure reaches the caller, and in just which call each read and each failure comes. The merger is compared call by call with a plain one, on generated streams of up to 70 cameras, and on a few merges of 2,049 to 4,097.
-- That `failed_camera()` names the very camera whose read failed, in both kinds of merge. For the ordinary merge, when it names none is only tested too.
+- That a source is only read to refill its buffer, that its failure reaches the caller, and that the next call tries that read again. The merger's reads, entries and failures are compared call by call with a plain one's, on generated streams of up to 70 cameras, and on a few merges of 2,049 to 4,097.
+- That `failed_camera()` names the very camera whose read failed, and so that a salvage gives up on the right one. Outside a salvage, it's also only tested that it names none at other times.
 - That a merge with a span comes to an end when its sources do, and that a refused span reads nothing. It's also compared call by call with the plain merger, for its reads, its failures and `failed_camera()`.
-- That a salvage only reads a source to refill its buffer, and passes its failure on unchanged. It's compared with a plain one on generated surveys of up to 40 cameras, and on two of about 4,000.
+- That a salvage only reads a source to refill its buffer, passes its failure on unchanged, and tries that read again unless the camera is given up on. It's compared with a plain one on generated surveys of up to 40 cameras, and on two of about 4,000.
 
 Other tests compare the timeline with std's own stable sort, which checks the proofs' definition of one.
 
-**Checked at run time:** each sighting's time against the one before it. The program panics if a batch size is below 1, or if a source reports more sightings than its batch holds. It stops if the buffers can't fit in memory. Without `unread_sightings`, nothing can tell if a source reports sightings that it didn't write, and the timeline may then repeat earlier ones with no error.
+**Checked at run time:** each sighting's time against the one before it. The program panics if a batch size is below 1, or if a source reports more sightings than its batch holds. It stops if the buffers can't fit in memory.
