@@ -20,3 +20,25 @@ None of these breaks a rule, but each was seen, and could hurt a user. The worst
 6. **An inner merger's `RanBackwards` can blame the wrong camera.** A merge of one source, which read from a merger of three, failed with "camera 2 ran backwards". `failed_camera()` gave 0, and README.md's advice to wrap the failure works.
 
 NOTES.md says where a sighting that's set aside comes among the other cameras' findings. That held in every generated salvage here, but no claim or test in the project states it.
+
+## 2027-01-06, second review, at 34dfdd4
+**No bug found.**
+
+Tried what the first review didn't, from separate programs that import the package:
+- **Real files.** A merge, a span and a salvage of 4,000 open files, with 345,000 sightings in nanoseconds and many ties, matched Python's stable sort in every field. With 203 of the files cut short inside a record, the merge failed, and the salvage kept every complete record and wasn't whole.
+- **Other builds.** Those answers were the same in a development build, an optimized one, a release and JavaScript. JavaScript also got the smallest and largest times right, and those around 2^53.
+- **Sources that wait.** 200 merges in tasks at the same time, with over 6,000 reads cut short by deadlines and retried, lost and repeated nothing.
+- **Costs.** Twenty million sightings took 1 s when they came one to a read and every other read failed. Giving up on a million cameras took 0.3 s, as did a million corrections at multiples of a power of two. None of the three kinds of merge copies the sightings of `ListSource`s that are handed over.
+- **An importer's side.** It can catch `BadSpan`, `BadCorrection` and `NoFailedRead` by name, write findings and a summary as JSON, and pass `stet prove deps`. It can't prove that a source's own `RanBackwards` stops the merge for good, which would be false.
+- The four benchmarks refuse or handle the empty, tiny and wrong arguments that they were given.
+
+### For the owner to decide
+None of these breaks a rule, but each was seen, and could hurt a user. The worst is first.
+
+1. **A source that filters its batch can end its stream early, with no warning.** One kept only the lynx from each batch of a card of 100 sightings, whose first and last were lynx. With batches of 128 the salvage gave both. At the default of 32, a batch had no lynx, so the source returned 0, and the salvage gave one and said that it was whole. The source is at fault, but that's the obvious way to pick a species or skip blank photos. Should README.md say that such a source has to read on until it has something?
+2. **Leaving a dead card out of a second run moves the corrections to other cameras.** The cards were empty, then 10, 20, then 75, 85, with camera 1 shifted by 60, which gives 70, 75, 80, 85. Without the empty card, the same correction gives 10, 20, 135, 145, which is also called whole. Should README.md say to keep every camera's place in the list?
+3. **README.md's loop for dead cards gives up at any failure.** A card with 1, 2, 3 whose first read failed just once lost all three. When the caller's own deadline passed, the loop gave up on all of 4,000 good cards, and ended normally. The summary does list them, but the sample doesn't look at it. Users will copy it, so should it retry first, and stop if it's canceled?
+4. **Leaving a span early skips the check that it reads every stream for.** If a camera has 10, 28, 22, `first()` on the span from 20 to 30 gives 28 with no error, though 22 is earlier.
+5. **`summary()` visits every camera, even if it lists none.** With 4,000 cameras, asking after each of 400,000 findings took 3.7 s. At that rate twenty million would take three minutes.
+6. **Sources are read one at a time, so their waits add up.** 4,000 cameras with one sighting each, and a wait of 1 ms for each read, took 9 s.
+7. **The second argument is a batch size for a `Merger`, but a first time for a `SpanMerger`.** `SpanMerger.new(cards, 64)` compiles, and leaves out everything before time 64.
