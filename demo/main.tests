@@ -1,4 +1,5 @@
 import system { FakeLog, FakeStdout }
+import timeline { CameraSummary, Salvage }
 
 test "the demo prints one night in order, and stops at the reset clock" {
   var stdout = FakeStdout.new()
@@ -19,4 +20,29 @@ test "the demo prints one night in order, and stops at the reset clock" {
 
 test "a line that can't be read stops the merge" {
   expect print_timeline([MemoryCard { lines: ["5,yeti,1"] }]) fails BadLine { line: "5,yeti,1" }
+}
+
+fn card_cut_short() -> MemoryCard {
+  MemoryCard { lines: List.filled_by(30, at => "{at + 1},lynx,1") + ["31,ly"] }
+}
+
+test "a salvage keeps all the good lines before one that's cut short" {
+  var salvage = Salvage.new([card_cut_short()], batch_size: each(1, 8, 30, 32))
+  for photo in 1..=30 {
+    expect salvage.next() is some(:entry(entry)) and entry.sighting.photo == photo
+  }
+
+  for _ in 0..2 { expect salvage.next() fails BadLine { line: "31,ly" } }
+  salvage.give_up()
+  expect salvage.next() is none
+  expect salvage.summary().cameras == [CameraSummary { camera: 0, kept: 30, was_given_up: true }]
+}
+
+test "an ordinary merge gives those lines too, and then fails" {
+  var merger = Merger.new([card_cut_short()], each(1, 8, 30, 32))
+  for photo in 1..=30 {
+    expect merger.next() is some(entry) and entry.sighting.photo == photo
+  }
+
+  expect merger.next() fails BadLine { line: "31,ly" }
 }
