@@ -46,3 +46,35 @@ test "an ordinary merge gives those lines too, and then fails" {
 
   expect merger.next() fails BadLine { line: "31,ly" }
 }
+
+type SmallBatch = Int where 1 <= it <= 40
+type Run = Int where 0 <= it <= 70
+
+// Each run is a number of good lines, and there's a bad line between one run and the next.
+fn card_with_runs(runs: [Run]) -> MemoryCard {
+  var lines = List<Text>()
+  for at, run in runs {
+    if at > 0 { lines.push("bad line {at}") }
+    for _ in 0..run { lines.push("{lines.size + 1},lynx,3") }
+  }
+
+  MemoryCard { lines }
+}
+
+test "a card delivers just the lines before its first bad one, and then always fails with it" (
+  first_run: Run,
+  later_runs: List<Run>,
+  batch_size: SmallBatch,
+) {
+  var merger = Merger.new([card_with_runs([first_run] + later_runs)], batch_size)
+  for line in 1..=first_run {
+    expect merger.next() is some(entry)
+      and entry.sighting == Sighting { time: line, photo: u32(line), species: 1, animals: 3 }
+  }
+
+  if later_runs.is_empty() {
+    expect merger.next() is none
+  } else {
+    for _ in 0..3 { expect merger.next() fails BadLine { line: "bad line 1" } }
+  }
+}
