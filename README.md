@@ -37,7 +37,7 @@ If a source fails, `next()` passes its failure on and loses nothing, and calling
 
 If a source reads from another merger, catch that merger's `RanBackwards` and fail with a type of your own. Otherwise it looks like the outer merger's, but has the inner one's camera number. `failed_camera()` tells them apart, since it's none after the outer merger's own.
 
-demo/main.stet shows how to write a source, and what a camera with a reset clock looks like:
+demo/main.stet shows how to write a source, and what a camera with a reset clock looks like. A failed read delivers nothing, so its memory card first delivers every line before a bad one, and then fails with that line at each read.
 
     stet build demo/main.stet -o tmp/demo && tmp/demo
 

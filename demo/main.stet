@@ -14,14 +14,19 @@ type MemoryCard { lines: List<Text>, position: Size = 0 }
 
 MemoryCard is Source {
   fn read_batch(edit self, edit batch: [Sighting]) -> Size fails BadLine {
-    count = min(batch.size, @lines.size - @position)
-    for at in 0..count {
-      line = @lines[@position + at]
-      batch[at] = parse_sighting(line, photo: @position + at + 1) else fail BadLine { line }
+    var count = 0
+    while count < batch.size and @lines.get(@position) is some(line) {
+      batch[count] = parse_sighting(line, photo: @position + 1) else {
+        // A read that fails delivers nothing, so the good lines go first, as a short batch. The
+        // position stays at the bad line, and every later read fails with it.
+        if count > 0 { break }
+        fail BadLine { line }
+      }
+
+      count += 1
+      @position += 1
     }
 
-    // The position moves only once the whole batch is good, so a failure loses nothing.
-    @position += count
     count
   }
 }
