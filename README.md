@@ -146,16 +146,64 @@ A sighting's position is its place in its camera's stream, counted from 0.
 
 **Dead cards.** A source's failure is passed on unchanged, and the next call tries that read again. Or call `give_up()` first: the camera that `failed_camera()` names is then never read again, and the others carry on. All that it delivered has come out by then. At any other time `give_up()` fails with `NoFailedRead`, and changes nothing.
 
-```stet
-loop {
-  next = salvage.next() catch problem {
-    if salvage.failed_camera() is some(camera) { Console.print("camera {camera}: {problem}") }
-    salvage.give_up()
-    continue
-  }
+This program is demo/dead_cards.stet:
 
-  record(next else break)
+```stet
+import forest/timeline { Finding, ListSource, Salvage, Sighting, Source }
+
+// Passes each finding to `record`, and each camera that it gives up on to `report`, with the cause.
+pub fn read_survey<S: Source + Owned>(
+  edit salvage: Salvage<S>,
+  record: fn(Finding),
+  report: fn(Int, S.Failure),
+) {
+  loop {
+    next = salvage.next() catch problem {
+      if salvage.failed_camera() is some(camera) { report(camera, problem) }
+      salvage.give_up()
+      continue
+    }
+
+    record(next else break)
+  }
 }
+
+type CardProblem = unreadable
+
+// A stand-in for a real card, whose first reads fail.
+type DampCard { sightings: ListSource, failures: Int }
+
+DampCard is Source {
+  fn read_batch(edit self, edit batch: [Sighting]) -> Size fails CardProblem {
+    if @failures == 0 { return @sightings.read_batch(edit batch) }
+    @failures -= 1
+    fail :unreadable
+  }
+}
+
+fn card(times: [Int], failures: Int) -> DampCard {
+  sightings = times.map(time => Sighting { time, photo: 0, species: 7, animals: 1 })
+  DampCard { sightings: ListSource.new(sightings), failures }
+}
+
+fn print_finding(finding: Finding) {
+  match finding {
+    :entry(entry) => Console.print("time {entry.sighting.time}: camera {entry.camera}")
+    :set_aside(aside) => Console.print("set aside: camera {aside.camera} at {aside.position}")
+  }
+}
+
+fn main() {
+  var salvage = Salvage.new([card([10, 30], failures: 0), card([20], failures: 99)])
+  read_survey(edit salvage, print_finding, (camera, problem) => {
+    Console.print("camera {camera}: {problem}")
+  })
+}
+```
+```text
+camera 1: unreadable
+time 10: camera 0
+time 30: camera 0
 ```
 
 ## Speed and memory
