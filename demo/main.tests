@@ -1,5 +1,6 @@
 import system { FakeLog, FakeStdout }
 import timeline { CameraSummary, Salvage }
+import ./helpers { given_up, run_loop }
 
 test "the demo prints one night in order, and stops at the reset clock" {
   var stdout = FakeStdout.new()
@@ -77,4 +78,18 @@ test "a card delivers just the lines before its first bad one, and then always f
   } else {
     for _ in 0..3 { expect merger.next() fails BadLine { line: "bad line 1" } }
   }
+}
+
+test "README.md's loop keeps what comes before each card's bad line" {
+  cards: List<MemoryCard> = [
+    MemoryCard { lines: ["10,lynx,1", "30,lynx,1", "4", "50,lynx,1"] },
+    MemoryCard { lines: ["20,lynx,1", "40,lynx,1"] },
+    MemoryCard { lines: ["5,yeti,1", "60,lynx,1"] },
+  ]
+
+  outcome = run_loop(cards, each(1, 8, 30, 32))
+  expect outcome.timeline() == "0:10 1:20 0:30 1:40"
+  expect outcome.summary.cameras == [given_up(0, kept: 2), given_up(2, kept: 0)]
+  expect outcome.printed
+    == ["gave up on camera 0, with 2 kept", "gave up on camera 2, with 0 kept", "whole: false"]
 }
