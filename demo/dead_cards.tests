@@ -1,3 +1,4 @@
+import sim
 import tasks
 import ./helpers { Failures, FlakyCard, given_up, run_loop, seen_at }
 
@@ -40,4 +41,70 @@ test "the caller's deadline stops the loop with a failure, and no camera is give
     Salvage.new(List.filled(4000, SlowCard { inner: FlakyCard.new(seen_at([1, 2, 3])) }))
   expect tasks.limit_waits(20ms, () => read_survey(edit salvage, _ => {}, (_, _) => {})) fails _
   expect salvage.summary().cameras.is_empty() and not salvage.summary().is_whole
+}
+
+type Few = Int where 0 <= it <= 4
+type SmallBatch = Int where 1 <= it <= 5
+
+// A card has the times from 0 up to its size. Its first reads fail as often as `failures` says.
+data Plan { size: Few, failures: List<Few> }
+
+test "a camera is given up on just when one read of it fails three times" (
+  plans: List<Plan>,
+  batch_size: SmallBatch,
+) {
+  var kept = List<(Int, Int)>(), dead = List<Int>(), lines = List<Text>(), failures = 0
+  for camera, plan in plans {
+    reads = plan.failures.first_items(plan.size.ceil_div(batch_size) + 1)  // One finds the end.
+    var count: Int = plan.size
+    if reads.find_where(each => each >= 3) is some(fatal) {
+      count = min(plan.size, fatal * batch_size)
+      failures += reads[..fatal].sum() + 3
+      dead.push(camera)
+      lines.push("gave up on camera {camera}, with {count} kept")
+    } else {
+      failures += reads.sum()
+    }
+
+    for time in 0..count { kept.push((time, camera)) }
+  }
+
+  cards = plans.map(
+    plan => FlakyCard.new(seen_at(List.filled_by(plan.size, at => at)), plan.failures.map(Int))
+  )
+  outcome = run_loop(cards, batch_size)
+  expect outcome.entries.map(entry => (entry.sighting.time, entry.camera)) == kept.sorted()
+  expect outcome.reported.sorted() == dead
+  expect outcome.printed == lines + ["whole: {dead.is_empty()}"]
+  expect Failures.note.calls.size == failures
+}
+
+type Stop = deadline | cancel
+
+fn stop_after<E>(time: Duration, stop: Stop, work: fn() fails E) fails E {
+  match stop {
+    :deadline => tasks.limit_waits(time, work)
+    :cancel => tasks.cancel_when(work, () => { _ = tasks.sleep(time) })
+  }
+}
+
+// The cards take 18 tries in all, so the stop falls in every try of every read, even a third.
+test "whenever the caller is stopped, the loop fails, and a later run of it gets all the rest" {
+  sim.set_max_delay(0ms)
+  slow = SlowCard { inner: FlakyCard.new(seen_at([1, 2]), failures: [2, 2, 2]) }
+  var salvage = Salvage.new([slow, slow], batch_size: 1), entries = List<(Int, Int)>()
+  time = 500us + 1ms * each(0..18)
+  expect stop_after(time, each(Stop.all), () => read_into(edit entries, edit salvage)) fails _
+  expect salvage.summary().cameras.is_empty() and Console.print never called
+
+  read_into(edit entries, edit salvage)
+  expect entries == [(1, 0), (1, 1), (2, 0), (2, 1)] and salvage.summary().is_whole
+}
+
+fn read_into(edit entries: List<(Int, Int)>, edit salvage: Salvage<SlowCard>) {
+  read_survey(
+    edit salvage,
+    finding => if finding is :entry(entry) { entries.push((entry.sighting.time, entry.camera)) },
+    (_, _) => {},
+  )
 }
