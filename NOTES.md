@@ -21,3 +21,4 @@
 - A step back isn't a failed read, so the ordinary merge names no failed camera for its own `RanBackwards`.
 - Once a camera has been given up on, no camera is named as failed until another read fails. So giving up twice in a row is refused.
 - If several corrections are wrong, the first in the caller's list is reported. Of two for one camera and position, the later is the wrong one.
+- README.md's loop tries a failed read again at once, with no pause. If it's run again on a salvage after it has failed, each read has three new tries.

@@ -146,10 +146,13 @@ A sighting's position is its place in its camera's stream, counted from 0.
 
 **Dead cards.** A source's failure is passed on unchanged, and the next call tries that read again. Or call `give_up()` first: the camera that `failed_camera()` names is then never read again, and the others carry on. All that it delivered has come out by then. At any other time `give_up()` fails with `NoFailedRead`, and changes nothing.
 
-This program is demo/dead_cards.stet:
+One failure doesn't mean that a card is dead, so the loop below only gives up on a camera once the same read has failed three times running. If a read fails when the caller is canceled or past its deadline, the loop passes that failure on and keeps the camera, so you can run it again on the same salvage. At a normal end, it says which cameras it gave up on, and whether the timeline is whole. This program is demo/dead_cards.stet:
 
 ```stet
 import forest/timeline { Finding, ListSource, Salvage, Sighting, Source }
+import tasks
+
+const max_tries = 3
 
 // Passes each finding to `record`, and each camera that it gives up on to `report`, with the cause.
 pub fn read_survey<S: Source + Owned>(
@@ -157,15 +160,33 @@ pub fn read_survey<S: Source + Owned>(
   record: fn(Finding),
   report: fn(Int, S.Failure),
 ) {
+  var failures = 0
   loop {
+    retried = salvage.failed_camera()
     next = salvage.next() catch problem {
-      if salvage.failed_camera() is some(camera) { report(camera, problem) }
-      salvage.give_up()
+      // Good cards' reads fail too once the caller is canceled or past its deadline.
+      if tasks.is_canceled() { fail problem }
+
+      // The same call can get past one camera's read, and then fail in another's.
+      camera = salvage.failed_camera() else panic("a salvage only fails in a read")
+      failures = if camera == retried { failures + 1 } else { 1 }
+      if failures == max_tries {
+        salvage.give_up()
+        report(camera, problem)
+      }
+
       continue
     }
 
     record(next else break)
   }
+
+  summary = salvage.summary()
+  for listed in summary.cameras.filter(each => each.was_given_up) {
+    Console.print("gave up on camera {listed.camera}, with {listed.kept} kept")
+  }
+
+  Console.print("whole: {summary.is_whole}")
 }
 
 type CardProblem = unreadable
@@ -194,7 +215,7 @@ fn print_finding(finding: Finding) {
 }
 
 fn main() {
-  var salvage = Salvage.new([card([10, 30], failures: 0), card([20], failures: 99)])
+  var salvage = Salvage.new([card([10, 30], failures: 2), card([20], failures: 99)])
   read_survey(edit salvage, print_finding, (camera, problem) => {
     Console.print("camera {camera}: {problem}")
   })
@@ -204,6 +225,8 @@ fn main() {
 camera 1: unreadable
 time 10: camera 0
 time 30: camera 0
+gave up on camera 1, with 0 kept
+whole: false
 ```
 
 ## Speed and memory

@@ -1,6 +1,9 @@
 // Salvages a survey whose cards can fail. README.md shows this program.
 
+import tasks
 import timeline { Finding, ListSource, Salvage, Sighting, Source }
+
+const max_tries = 3
 
 // Passes each finding to `record`, and each camera that it gives up on to `report`, with the cause.
 pub fn read_survey<S: Source + Owned>(
@@ -8,15 +11,33 @@ pub fn read_survey<S: Source + Owned>(
   record: fn(Finding),
   report: fn(Int, S.Failure),
 ) {
+  var failures = 0
   loop {
+    retried = salvage.failed_camera()
     next = salvage.next() catch problem {
-      if salvage.failed_camera() is some(camera) { report(camera, problem) }
-      salvage.give_up()
+      // Good cards' reads fail too once the caller is canceled or past its deadline.
+      if tasks.is_canceled() { fail problem }
+
+      // The same call can get past one camera's read, and then fail in another's.
+      camera = salvage.failed_camera() else panic("a salvage only fails in a read")
+      failures = if camera == retried { failures + 1 } else { 1 }
+      if failures == max_tries {
+        salvage.give_up()
+        report(camera, problem)
+      }
+
       continue
     }
 
     record(next else break)
   }
+
+  summary = salvage.summary()
+  for listed in summary.cameras.filter(each => each.was_given_up) {
+    Console.print("gave up on camera {listed.camera}, with {listed.kept} kept")
+  }
+
+  Console.print("whole: {summary.is_whole}")
 }
 
 type CardProblem = unreadable
@@ -45,7 +66,7 @@ fn print_finding(finding: Finding) {
 }
 
 fn main() {
-  var salvage = Salvage.new([card([10, 30], failures: 0), card([20], failures: 99)])
+  var salvage = Salvage.new([card([10, 30], failures: 2), card([20], failures: 99)])
   read_survey(edit salvage, print_finding, (camera, problem) => {
     Console.print("camera {camera}: {problem}")
   })

@@ -24,6 +24,11 @@ test "a card that dies is tried three times, and named at the end" {
   expect outcome.printed == ["gave up on camera 1, with 2 kept", "whole: false"]
 }
 
+test "a camera whose clock stepped back isn't named as given up on" {
+  outcome = run_loop([FlakyCard.new(seen_at([2, 1]))], 32)
+  expect outcome.timeline() == "0:2" and outcome.printed == ["whole: false"]
+}
+
 data CutShort {}
 
 // Each read takes 1 ms, unless its wait is cut short.
@@ -39,7 +44,10 @@ SlowCard is Source {
 test "the caller's deadline stops the loop with a failure, and no camera is given up on" {
   var salvage =
     Salvage.new(List.filled(4000, SlowCard { inner: FlakyCard.new(seen_at([1, 2, 3])) }))
-  expect tasks.limit_waits(20ms, () => read_survey(edit salvage, _ => {}, (_, _) => {})) fails _
+  expect tasks.limit_waits(
+    20ms,
+    () => read_survey(edit salvage, _ => {}, (_, _) => {}),
+  ) fails CutShort {}
   expect salvage.summary().cameras.is_empty() and not salvage.summary().is_whole
 }
 
@@ -94,7 +102,11 @@ test "whenever the caller is stopped, the loop fails, and a later run of it gets
   slow = SlowCard { inner: FlakyCard.new(seen_at([1, 2]), failures: [2, 2, 2]) }
   var salvage = Salvage.new([slow, slow], batch_size: 1), entries = List<(Int, Int)>()
   time = 500us + 1ms * each(0..18)
-  expect stop_after(time, each(Stop.all), () => read_into(edit entries, edit salvage)) fails _
+  expect stop_after(
+    time,
+    each(Stop.all),
+    () => read_into(edit entries, edit salvage),
+  ) fails CutShort {}
   expect salvage.summary().cameras.is_empty() and Console.print never called
 
   read_into(edit entries, edit salvage)
