@@ -22,3 +22,4 @@
 - Once a camera has been given up on, no camera is named as failed until another read fails. So giving up twice in a row is refused.
 - If several corrections are wrong, the first in the caller's list is reported. Of two for one camera and position, the later is the wrong one.
 - README.md's loop tries a failed read again at once, with no pause. If it's run again on a salvage after it has failed, each read has three new tries.
+- README.md's species source passes a failure on at once if it's in the call's first read of the card, or the caller is canceled or past its deadline. So under the loop, a card that dies behind it is tried three to five times.

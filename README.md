@@ -229,6 +229,68 @@ gave up on camera 1, with 0 kept
 whole: false
 ```
 
+## Picking out one species
+**A source that filters its batches mustn't return an empty one.** The package can't tell that from the stream's end, so the rest of the card would be lost with no warning, and a salvage could still be called whole. Read on until there's a match, or the card has ended.
+
+`OneSpecies` does that for any other source, and misses nothing when a read fails and is retried. One read of it can take many of the card, so when it reads on, it tries that read up to three times itself. Otherwise the loop above would take failures of different reads for a dead card. This program is demo/one_species.stet:
+
+```stet
+import forest/timeline { ListSource, Salvage, Sighting, Source }
+import tasks
+
+pub data OneSpecies<S: Source + Owned> { card: S, species: u16 }
+
+pub OneSpecies<S: Source + Owned> is Source {
+  fn read_batch(edit self, edit batch: [Sighting]) -> Size fails S.Failure {
+    var retries_left = 0
+    loop {
+      // No match is in hand at a read, so a failure loses nothing.
+      count = @card.read_batch(edit batch) catch problem {
+        if retries_left == 0 or tasks.is_canceled() { fail problem }
+        retries_left -= 1
+        continue
+      }
+
+      var kept = 0
+      for at in 0..count {
+        if batch[at].species != @species { continue }
+        batch[kept] = batch[at]
+        kept += 1
+      }
+
+      // Returning 0 would end the stream, so read on unless the card has ended.
+      if kept > 0 or count == 0 { return kept }
+
+      // The caller can't tell that this is a new read, and would add its failures to the last
+      // one's. So it gets its three tries here.
+      retries_left = 2
+    }
+  }
+}
+
+const badger: u16 = 0
+const lynx: u16 = 1
+
+fn main() {
+  sightings = List.filled_by(100, time => {
+    Sighting { time, photo: 0, species: if time is 0 | 99 { lynx } else { badger }, animals: 1 }
+  })
+
+  for finding in Salvage.new([OneSpecies { card: ListSource.new(sightings), species: lynx }]) {
+    match finding {
+      :entry(entry) => Console.print("time {entry.sighting.time}: position {entry.position}")
+      :set_aside(aside) => Console.print("set aside: position {aside.position}")
+    }
+  }
+}
+```
+```text
+time 0: position 0
+time 99: position 1
+```
+
+**Positions count only what such a source delivers.** The second lynx is at position 1, though it's at 99 on the card. So a correction's position has to be counted in the same way, and can't be carried over from a run of the whole card.
+
 ## Speed and memory
 Each node of a loser tree keeps the loser's time and stream number as one key, so a level costs one comparison, ties included, and no branch that depends on it. A stream that has ended becomes a key above every real one. The cameras are divided into 16 groups, each of which plays one key ahead, so that the processor can work on several sightings at once.
 

@@ -36,3 +36,4 @@ check_is_shown() {
 }
 
 check_is_shown demo/dead_cards.stet
+check_is_shown demo/one_species.stet
