@@ -229,6 +229,8 @@ gave up on camera 1, with 0 kept
 whole: false
 ```
 
+**Keep every camera's place in a second run.** A camera is its place in the list, so dropping a dead card renumbers those after it. Their corrections then move other cameras' times, and the result can still be called whole. For a card that's left out, put an empty source in its place, such as `ListSource.new([])` or one of your own type with nothing on it. "Whole" then says nothing of that card.
+
 ## Picking out one species
 **A source that filters its batches mustn't return an empty one.** The package can't tell that from the stream's end, so the rest of the card would be lost with no warning, and a salvage could still be called whole. Read on until there's a match, or the card has ended.
 

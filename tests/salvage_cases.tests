@@ -247,3 +247,9 @@ test "giving up is refused before the first call and after an entry, and changes
   expect entries_in(finish(edit salvage)) == "1:2 0:3"
   expect salvage.summary() == whole
 }
+
+test "an empty source in a dead card's place keeps a correction on its own camera" {
+  var salvage = salvage_of([[], [10, 20], [75, 85]], each(1, 2, 32), [shift(1, 0, 60)])
+  expect entries_in(finish(edit salvage)) == "1:70 2:75 1:80 2:85"
+  expect salvage.summary() == whole
+}
