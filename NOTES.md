@@ -1,12 +1,12 @@
 # Notes
 
 ## Open questions
-- Should there be a way to stop reading once a span is over? The ticket says that the timeline ends after the span's last entry, but only the rest of a stream can show that it never steps back: with 10, 20, 50, 25, stopping at 50 would make the span from 20 to 30 seem complete without 25. So rule 3 wins, and every source is read to its end first. The price is that a span takes as long as the whole merge, and never ends if a source doesn't.
+None.
 
 ## Rules that must always hold
 1. No sighting is lost, repeated or credited to another camera, even when a stream is empty or a time is the largest possible. A span leaves out only the sightings whose times are outside it. In a salvage, every sighting delivered reaches the caller exactly once, as an entry or as set aside, and in its stream's order.
 2. The timeline is what a stable sort of the streams would give, laid end to end in camera order. With a span, it's just the entries of that timeline from the first time to the last, both included, in the same order. In a salvage, it's the stable sort of the kept sightings by corrected time. How the streams are cut into batches makes no difference.
-3. A stream that runs backwards in time never gives a timeline that's out of order or that seems complete. The ordinary merge stops with an error, even if it has a span and the step back is outside it. A salvage sets sightings aside, and is only called whole once it has ended with nothing set aside and no camera given up on.
+3. A stream that runs backwards in time never gives a timeline that's out of order or that seems complete. The ordinary merge stops with an error, even if it has a span and the step back is outside it. So a span reads every source to its end, and has no way to stop early. A salvage sets sightings aside, and is only called whole once it has ended with nothing set aside and no camera given up on.
 4. Memory depends only on the batch size and the numbers of streams and corrections, however long the streams are and however much is set aside or lies outside a span.
 5. Each sighting costs one comparison for each level of the tree, so twenty million merge in seconds, or are salvaged in seconds.
 

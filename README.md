@@ -72,6 +72,8 @@ time 30: camera 1
 
 **Every source is still read to its end.** A camera with the times 10, 20, 50, 25 has a sighting between 20 and 30 that only shows after 50, so the span isn't known to be complete until then. A step back or a failed read is reported wherever it is, even after the span's last entry. So a span takes about as long as the whole merge, and doesn't end if a source never does.
 
+**A span's entries are only known to be its earliest, and complete, once it has ended,** which is when `next()` returns none. If a camera has 10, 28, 22, the span from 20 to 30 gives 28, and only the call after that fails. So if you leave early, as `first()` or a `break` does, you get 28 with no error.
+
 ## Salvaging a survey
 A `Salvage` takes the same sources, and hands out every sighting that they deliver, either as an entry or as set aside. Run it, see what was left out, correct the clocks, and run it again on fresh sources.
 

@@ -131,3 +131,9 @@ test "a step back before the span stops the merge there" {
     expect merger.failed_camera() is none
   }
 }
+
+test "a span's first entry comes out before a step back shows that it wasn't the earliest" {
+  var merger = span_of([[10, 28, 22]], each(1, 2, 32), first: 20, last: 30)
+  expect merger.next() is some(entry) and written([entry]) == "0:28"
+  expect merger.next() fails RanBackwards { camera: 0, photo: 2, previous_time: 28, time: 22 }
+}
