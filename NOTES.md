@@ -9,6 +9,9 @@ None.
 3. A stream that runs backwards in time never gives a timeline that's out of order or that seems complete. The ordinary merge stops with an error, even if it has a span and the step back is outside it. So a span reads every source to its end, and has no way to stop early. A salvage sets sightings aside, and is only called whole once it has ended with nothing set aside and no camera given up on.
 4. Memory depends only on the batch size and the numbers of streams and corrections, however long the streams are and however much is set aside or lies outside a span.
 5. Each sighting costs one comparison for each level of the tree, so twenty million merge in seconds, or are salvaged in seconds.
+6. The demo's card delivers every sighting before its first bad line exactly once, whatever the batch size.
+7. README.md's loop loses nothing from a card whose reads each succeed by the third try, even through its species source. It never ends normally by giving up for the caller's deadline.
+8. README.md's loop and its species source run as shown.
 
 ## Other rules
 - Making a merger or a salvage reads nothing. The first result needs a batch from every camera, and after that a source is read only when its buffer is empty and another result is asked for.

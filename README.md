@@ -376,6 +376,7 @@ These are on `Salvage` in salvage.stet, and in proved.stet. salvage_rules.stet s
 - That `failed_camera()` names the very camera whose read failed, and so that a salvage gives up on the right one. Outside a salvage, it's also only tested that it names none at other times.
 - That a merge with a span comes to an end when its sources do, and that a refused span reads nothing. It's also compared call by call with the plain merger, for its reads, its failures and `failed_camera()`.
 - That a salvage only reads a source to refill its buffer, passes its failure on unchanged, and tries that read again unless the camera is given up on. It's compared with a plain one on generated surveys of up to 40 cameras, and on two of about 4,000.
+- All that's said of the demo's card, the loop for dead cards and the species source. They're tried on generated cards, batch sizes and failures, and the loop with a deadline or a cancel in each try of a read. test/readme.sh runs every program on this page, and checks that it prints what's shown.
 
 Other tests compare the timeline with std's own stable sort, which checks the proofs' definition of one.
 

@@ -42,3 +42,6 @@ None of these breaks a rule, but each was seen, and could hurt a user. The worst
 5. **`summary()` visits every camera, even if it lists none.** With 4,000 cameras, asking after each of 400,000 findings took 3.7 s. At that rate twenty million would take three minutes.
 6. **Sources are read one at a time, so their waits add up.** 4,000 cameras with one sighting each, and a wait of 1 ms for each read, took 9 s.
 7. **The second argument is a batch size for a `Merger`, but a first time for a `SpanMerger`.** `SpanMerger.new(cards, 64)` compiles, and leaves out everything before time 64.
+
+## The owner's answers to both reviews
+The demo or README.md now deals with the first review's point 2, and the second's points 1 to 4. A span gets no way to stop early. The rest need no change in behavior.
