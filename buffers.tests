@@ -1,10 +1,6 @@
 import sim
 import tasks
-import ./timeline { ListSource }
-
-fn source_of(times: [Int]) -> ListSource {
-  ListSource.new(times.map(time => Sighting { time, photo: 0, species: 0, animals: 0 }))
-}
+import ./tests/helpers { source_of }
 
 test "streams that are read in turn keep their own sightings across refills" {
   batch_size: BatchSize = each(1..=6)

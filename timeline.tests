@@ -1,5 +1,6 @@
 import random
 import sim
+import ./tests/helpers { SmallBatch }
 
 type Streams = List<List<Sighting>>
 
@@ -11,8 +12,6 @@ table Time       | value: Int {
   almost_largest | Int.max_value() - 1
   largest        | Int.max_value()
 }
-
-type SmallBatch = Int where 1 <= it <= 5
 
 // Every sighting gets a photo of its own, so that a lost, repeated or swapped one shows.
 fn streams_at(times: List<List<Int>>) -> Streams {

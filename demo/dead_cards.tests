@@ -1,32 +1,33 @@
 import sim
 import tasks
-import ./helpers { Failures, FlakyCard, given_up, run_loop, seen_at }
+import ./loop_runner { Failures, FlakyCard, given_up, run_loop }
+import ../tests/helpers { SmallBatch, entries_in, sightings_at, written_findings }
 
 test "a card whose first read fails once loses nothing" {
-  outcome = run_loop([FlakyCard.new(seen_at([1, 2, 3]), failures: [1])], each(1, 8, 30, 32))
-  expect outcome.timeline() == "0:1 0:2 0:3" and outcome.summary.is_whole
+  outcome = run_loop([FlakyCard.new(sightings_at([1, 2, 3]), failures: [1])], each(1, 8, 30, 32))
+  expect written_findings(outcome.findings) == "0:1 0:2 0:3" and outcome.summary.is_whole
 }
 
 test "the timeline is whole if every read fails twice and then succeeds" {
-  flaky = FlakyCard.new(seen_at([1, 2, 3]), failures: [2, 2, 2, 2])
+  flaky = FlakyCard.new(sightings_at([1, 2, 3]), failures: [2, 2, 2, 2])
   outcome = run_loop(List.filled(3, flaky), each(1, 8, 30, 32))
-  expect outcome.timeline() == "0:1 1:1 2:1 0:2 1:2 2:2 0:3 1:3 2:3"
+  expect written_findings(outcome.findings) == "0:1 1:1 2:1 0:2 1:2 2:2 0:3 1:3 2:3"
   expect outcome.printed == ["whole: true"]
 }
 
 test "a card that dies is tried three times, and named at the end" {
   batch_size = each(1, 8, 30, 32)
   good_reads = List.filled(2.ceil_div(batch_size), 0)
-  dying = FlakyCard.new(seen_at([15, 25]), failures: good_reads + [Int.max_value()])
-  outcome = run_loop([FlakyCard.new(seen_at([10, 20, 30])), dying], batch_size)
-  expect outcome.timeline() == "0:10 1:15 0:20 1:25 0:30"
+  dying = FlakyCard.new(sightings_at([15, 25]), failures: good_reads + [Int.max_value()])
+  outcome = run_loop([FlakyCard.new(sightings_at([10, 20, 30])), dying], batch_size)
+  expect written_findings(outcome.findings) == "0:10 1:15 0:20 1:25 0:30"
   expect Failures.note.calls.size == 3
   expect outcome.printed == ["gave up on camera 1, with 2 kept", "whole: false"]
 }
 
 test "a camera whose clock stepped back isn't named as given up on" {
-  outcome = run_loop([FlakyCard.new(seen_at([2, 1]))], 32)
-  expect outcome.timeline() == "0:2" and outcome.printed == ["whole: false"]
+  outcome = run_loop([FlakyCard.new(sightings_at([2, 1]))], 32)
+  expect written_findings(outcome.findings) == "0:2 (0:1)" and outcome.printed == ["whole: false"]
 }
 
 data CutShort {}
@@ -35,7 +36,7 @@ data CutShort {}
 type SlowCard { inner: FlakyCard }
 
 SlowCard is Source {
-  fn read_batch(edit self, edit batch: [Sighting]) -> Size fails CutShort | helpers.Unreadable {
+  fn read_batch(edit self, edit batch: [Sighting]) -> Size fails CutShort | loop_runner.Unreadable {
     if tasks.sleep(1ms) is not :woke { fail CutShort {} }
     @inner.read_batch(edit batch)
   }
@@ -43,7 +44,7 @@ SlowCard is Source {
 
 test "the caller's deadline stops the loop with a failure, and no camera is given up on" {
   var salvage =
-    Salvage.new(List.filled(4000, SlowCard { inner: FlakyCard.new(seen_at([1, 2, 3])) }))
+    Salvage.new(List.filled(4000, SlowCard { inner: FlakyCard.new(sightings_at([1, 2, 3])) }))
   expect tasks.limit_waits(
     20ms,
     () => read_survey(edit salvage, _ => {}, (_, _) => {}),
@@ -52,7 +53,6 @@ test "the caller's deadline stops the loop with a failure, and no camera is give
 }
 
 type Few = Int where 0 <= it <= 4
-type SmallBatch = Int where 1 <= it <= 5
 
 // A card has the times from 0 up to its size. Its first reads fail as often as `failures` says.
 data Plan { size: Few, failures: List<Few> }
@@ -78,10 +78,11 @@ test "a camera is given up on just when one read of it fails three times" (
   }
 
   cards = plans.map(
-    plan => FlakyCard.new(seen_at(List.filled_by(plan.size, at => at)), plan.failures.map(Int))
+    plan => FlakyCard.new(sightings_at(List.filled_by(plan.size, at => at)), plan.failures.map(Int))
   )
   outcome = run_loop(cards, batch_size)
-  expect outcome.entries.map(entry => (entry.sighting.time, entry.camera)) == kept.sorted()
+  expect entries_in(outcome.findings).map(entry => (entry.sighting.time, entry.camera))
+    == kept.sorted()
   expect outcome.reported.sorted() == dead
   expect outcome.printed == lines + ["whole: {dead.is_empty()}"]
   expect Failures.note.calls.size == failures
@@ -99,7 +100,7 @@ fn stop_after<E>(time: Duration, stop: Stop, work: fn() fails E) fails E {
 // The cards take 18 tries in all, so the stop falls in every try of every read, even a third.
 test "whenever the caller is stopped, the loop fails, and a later run of it gets all the rest" {
   sim.set_max_delay(0ms)
-  slow = SlowCard { inner: FlakyCard.new(seen_at([1, 2]), failures: [2, 2, 2]) }
+  slow = SlowCard { inner: FlakyCard.new(sightings_at([1, 2]), failures: [2, 2, 2]) }
   var salvage = Salvage.new([slow, slow], batch_size: 1), entries = List<(Int, Int)>()
   time = 500us + 1ms * each(0..18)
   expect stop_after(

@@ -1,6 +1,7 @@
 import system { FakeLog, FakeStdout }
 import timeline { CameraSummary, Salvage }
-import ./helpers { given_up, run_loop }
+import ./loop_runner { given_up, run_loop }
+import ../tests/helpers { written_findings }
 
 test "the demo prints one night in order, and stops at the reset clock" {
   var stdout = FakeStdout.new()
@@ -48,7 +49,8 @@ test "an ordinary merge gives those lines too, and then fails" {
   expect merger.next() fails BadLine { line: "31,ly" }
 }
 
-type SmallBatch = Int where 1 <= it <= 40
+// These cards are long enough to fill batches larger than the default.
+type CardBatch = Int where 1 <= it <= 40
 type Run = Int where 0 <= it <= 70
 
 // Each run is a number of good lines, and there's a bad line between one run and the next.
@@ -65,7 +67,7 @@ fn card_with_runs(runs: [Run]) -> MemoryCard {
 test "a card delivers just the lines before its first bad one, and then always fails with it" (
   first_run: Run,
   later_runs: List<Run>,
-  batch_size: SmallBatch,
+  batch_size: CardBatch,
 ) {
   var merger = Merger.new([card_with_runs([first_run] + later_runs)], batch_size)
   for line in 1..=first_run {
@@ -88,7 +90,7 @@ test "README.md's loop keeps what comes before each card's bad line" {
   ]
 
   outcome = run_loop(cards, each(1, 8, 30, 32))
-  expect outcome.timeline() == "0:10 1:20 0:30 1:40"
+  expect written_findings(outcome.findings) == "0:10 1:20 0:30 1:40"
   expect outcome.summary.cameras == [given_up(0, kept: 2), given_up(2, kept: 0)]
   expect outcome.printed
     == ["gave up on camera 0, with 2 kept", "gave up on camera 2, with 0 kept", "whole: false"]

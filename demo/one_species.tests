@@ -1,4 +1,5 @@
-import ./helpers { Failures, FlakyCard, Unreadable, given_up, run_loop }
+import ./loop_runner { Failures, FlakyCard, Unreadable, given_up, run_loop }
+import ../tests/helpers { SmallBatch, entries_in, written_findings }
 
 // The times count up from 0.
 fn sightings_of(is_lynx: [Bool]) -> List<Sighting> {
@@ -19,24 +20,25 @@ fn lynx_among_100(times: [Int], take failures: List<Int> = []) -> OneSpecies<Fla
 
 test "the first and last of 100 sightings are found, even if the card's third read fails once" {
   outcome = run_loop([lynx_among_100([0, 99], failures: [0, 0, each(0, 1)])], each(1, 8, 30, 32))
-  expect outcome.timeline() == "0:0 0:99" and outcome.summary.is_whole
-  expect outcome.entries.map(entry => entry.position) == [0, 1]
+  expect written_findings(outcome.findings) == "0:0 0:99" and outcome.summary.is_whole
+  expect entries_in(outcome.findings).map(entry => entry.position) == [0, 1]
 }
 
 test "a card with no lynx gives no entries, and is whole" {
   outcome = run_loop([lynx_among_100([])], each(1, 8, 30, 32))
-  expect outcome.entries.is_empty() and outcome.summary.is_whole
+  expect outcome.findings.is_empty() and outcome.summary.is_whole
 }
 
 test "failures of different reads between two lynx don't add up to a dead card" {
   outcome = run_loop([lynx_among_100([0, 99], failures: List.filled(101, 2))], each(1, 8, 30, 32))
-  expect outcome.timeline() == "0:0 0:99" and outcome.summary.is_whole
+  expect written_findings(outcome.findings) == "0:0 0:99" and outcome.summary.is_whole
 }
 
 test "a card that dies between two lynx is given up on" {
   dying = lynx_among_100([0, 99], failures: [0, 0, Int.max_value()])
   outcome = run_loop([dying], each(1, 8, 30, 32))
-  expect outcome.timeline() == "0:0" and outcome.summary.cameras == [given_up(0, kept: 1)]
+  expect written_findings(outcome.findings) == "0:0"
+    and outcome.summary.cameras == [given_up(0, kept: 1)]
   expect Failures.note.calls.size == 5
 }
 
@@ -47,7 +49,6 @@ test "a caller that's past its deadline gets the card's failure at once" {
 }
 
 type Few = Int where 0 <= it <= 6
-type SmallBatch = Int where 1 <= it <= 5
 
 test "a caller who retries gets each lynx once and nothing else, however often reads fail" (
   is_lynx: List<Bool>,
@@ -76,6 +77,7 @@ test "README.md's loop gets each lynx from a card whose reads succeed by the thi
   all = sightings_of(is_lynx)
   source = OneSpecies { card: FlakyCard.new(all, failures.map(Int)), species: lynx }
   outcome = run_loop([source], batch_size)
-  expect outcome.entries.map(entry => entry.sighting) == all.filter(each => each.species == lynx)
+  expect entries_in(outcome.findings).map(entry => entry.sighting)
+    == all.filter(each => each.species == lynx)
   expect outcome.summary.is_whole
 }

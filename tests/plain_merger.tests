@@ -3,6 +3,7 @@
 
 import random
 import timeline { BatchSize, Entry, Merger, RanBackwards, Sighting, Source, SpanMerger }
+import ./helpers { SmallBatch }
 
 // Fails before every read, so that each read shows among the merger's answers.
 type Announcer { camera: Int, left: Deque<Sighting>, rng: random.Rng, has_announced: Bool = false }
@@ -88,8 +89,6 @@ fn expect_same_answers(times: List<List<Int>>, batch_size: BatchSize) {
     if expected is :ended | :backwards(_) { final_answers += 1 }
   }
 }
-
-type SmallBatch = Int where 1 <= it <= 9
 
 test "any streams, sorted or not" (times: List<List<Int>>, batch_size: SmallBatch, sorts: Bool) {
   expect_same_answers(if sorts { times.map(stream => stream.sorted()) } else { times }, batch_size)

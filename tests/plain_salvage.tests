@@ -1,6 +1,7 @@
 // Compares a salvage with a plain one that's written from the rules, and has whole streams in hand.
 
 import random
+import ./helpers { SmallBatch, entries_in }
 import timeline {
   BatchSize, CameraSummary, Correction, Finding, NoFailedRead, Salvage, SalvagedEntry, SetAside,
   Sighting, Source, Summary,
@@ -29,10 +30,6 @@ fn plain_findings(camera: Int, stream: [Sighting], corrections: [Correction]) ->
   }
 
   findings
-}
-
-fn entries_in(findings: [Finding]) -> List<SalvagedEntry> {
-  findings.filter_map(finding => if finding is :entry(entry) { entry } else { none })
 }
 
 fn plain_summary(findings: [List<Finding>], given_up: [Int], has_ended: Bool) -> Summary {
@@ -135,8 +132,6 @@ fn expect_plain_results(cameras: [Camera], batch_size: BatchSize, seed: Int, sum
   expect salvage.summary() == plain_summary(by_camera, given_up, has_ended: true)
   expect salvage.next() is none
 }
-
-type SmallBatch = Int where 1 <= it <= 9
 
 test "any streams and corrections" (cameras: List<Camera>, batch_size: SmallBatch, seed: Int) {
   expect_plain_results(cameras, batch_size, seed)

@@ -1,17 +1,9 @@
 // Worked examples of a salvage, through the names that a caller has.
 
+import ./helpers { NeverRead, seen_at, source_of, written_findings }
 import timeline {
   BadCorrection, BatchSize, CameraSummary, Correction, Finding, ListSource, Merger, NoFailedRead,
   RanBackwards, Salvage, SetAside, Sighting, Source, Summary,
-}
-
-fn seen_at(time: Int, photo: Int) -> Sighting {
-  Sighting { time, photo: u32(photo), species: 7, animals: 2 }
-}
-
-// Each photo's number is its position.
-fn source_of(times: [Int]) -> ListSource {
-  ListSource.new(List.filled_by(times.size, position => seen_at(times[position], position)))
 }
 
 fn salvage_of(
@@ -35,17 +27,6 @@ fn finish(edit salvage: Salvage<ListSource>) -> List<Finding> {
 const whole = Summary { cameras: [], is_whole: true }
 const not_yet_whole = Summary { cameras: [], is_whole: false }
 
-// Each entry is written as "camera:time", with a "?" if it's doubtful.
-fn entries_in(findings: [Finding]) -> Text {
-  findings
-    .filter_map(finding => {
-      :entry(entry) = finding else return none
-      mark = if entry.is_doubtful { "?" } else { "" }
-      "{entry.camera}:{entry.sighting.time}{mark}"
-    })
-    .join(" ")
-}
-
 fn set_aside_in(findings: [Finding]) -> List<SetAside> {
   findings.filter_map(finding => if finding is :set_aside(aside) { aside } else { none })
 }
@@ -59,7 +40,7 @@ const reset_clock: List<List<Int>> = [[10, 30, 5, 29, 30, 40], [20, 30]]
 test "a clock that jumps back has its sightings set aside until it catches up" {
   var salvage = salvage_of(reset_clock, each(1, 2, 32))
   findings = finish(edit salvage)
-  expect entries_in(findings) == "0:10 1:20 0:30 0:30? 1:30 0:40?"
+  expect written_findings(findings) == "0:10 1:20 0:30 (0:5) (0:29) 0:30? 1:30 0:40?"
   expect set_aside_in(findings) == [backwards(0, 2, 5), backwards(0, 3, 29)]
   expect salvage.summary() == Summary {
     cameras: [CameraSummary { camera: 0, kept: 4, doubtful: 2, set_aside: 2, first_set_aside: 2 }],
@@ -78,7 +59,7 @@ test "the ordinary merge still stops at that clock" {
 
 test "a time that's far ahead is kept, and what follows is set aside" {
   findings = salvage_of([[10, 9000, 12, 13]], each(1, 2, 32)).list()
-  expect entries_in(findings) == "0:10 0:9000"
+  expect written_findings(findings) == "0:10 0:9000 (0:12) (0:13)"
   expect set_aside_in(findings) == [backwards(0, 2, 12), backwards(0, 3, 13)]
 }
 
@@ -90,7 +71,7 @@ test "a salvage of nothing ends at once, and stays ended" {
 
 test "a correction shifts the times from its position on, and keeps the recorded ones" {
   findings = salvage_of(reset_clock, each(1, 2, 32), [shift(0, 2, 30)]).list()
-  expect entries_in(findings) == "0:10 1:20 0:30 1:30 0:35 0:59 0:60 0:70"
+  expect written_findings(findings) == "0:10 1:20 0:30 1:30 0:35 0:59 0:60 0:70"
   expect set_aside_in(findings).is_empty()
   expect findings[4] is :entry(entry)
     and entry.sighting == seen_at(35, 2)
@@ -118,14 +99,14 @@ test "the summary leaves out what's been read but not handed out" {
 test "corrections come in any order, don't accumulate, and do nothing past the end" {
   corrections = [shift(0, 2, 0), shift(0, 1, -8989), shift(0, 99, 5)]
   var salvage = salvage_of([[10, 9000, 12, 13]], each(1, 2, 32), corrections)
-  expect entries_in(finish(edit salvage)) == "0:10 0:11 0:12 0:13"
+  expect written_findings(finish(edit salvage)) == "0:10 0:11 0:12 0:13"
   expect salvage.summary() == whole
 }
 
 test "doubt ends at the next correction, unless a sighting is set aside from there on" {
   corrections = [shift(0, 3, 0), shift(1, 1, -20)]
   findings = salvage_of([[10, 5, 11, 12], [50, 60, 75]], each(1, 2, 32), corrections).list()
-  expect entries_in(findings) == "0:10 0:11? 0:12 1:50 1:55?"
+  expect written_findings(findings) == "0:10 (0:5) 0:11? 0:12 1:50 (1:60) 1:55?"
   expect set_aside_in(findings) == [backwards(0, 1, 5), backwards(1, 1, 60)]
 }
 
@@ -133,19 +114,11 @@ test "a corrected time that's out of range is set aside" {
   (smallest, largest) = (Int.min_value(), Int.max_value())
   times: List<List<Int>> = [[largest - 1, largest], [smallest, 0], [largest], []]
   findings = salvage_of(times, each(1, 2, 32), [shift(0, 0, 1), shift(1, 0, -1)]).list()
-  expect entries_in(findings) == "1:-1? 0:{largest} 2:{largest}"
+  expect written_findings(findings) == "(1:{smallest}) 1:-1? 0:{largest} (0:{largest}) 2:{largest}"
   expect set_aside_in(findings) == [
     SetAside { camera: 1, position: 0, sighting: seen_at(smallest, 0), reason: :out_of_range },
     SetAside { camera: 0, position: 1, sighting: seen_at(largest, 1), reason: :out_of_range },
   ]
-}
-
-type Unreadable {}
-
-Unreadable is Source {
-  fn read_batch(edit self, edit _batch: [Sighting]) -> Size fails nothing {
-    panic("a source was read")
-  }
 }
 
 test "a wrong correction is refused before anything is read" {
@@ -158,7 +131,7 @@ test "a wrong correction is refused before anything is read" {
   )
 
   corrections = [shift(1, 4, 7), shift(0, 4, 7), wrong, shift(9, -9, 9)]
-  _ = Salvage.new([Unreadable {}, Unreadable {}], corrections) catch problem {
+  _ = Salvage.new([NeverRead {}, NeverRead {}], corrections) catch problem {
     expect problem == BadCorrection { index: 2, correction: wrong, reason: expected_reason }
     return
   }
@@ -210,7 +183,7 @@ test "the other cameras carry on when a dead card is given up on" {
   }
 
   expect failed == [2, 1]
-  expect entries_in(findings) == "0:10 1:15 0:20 1:25 0:30"
+  expect written_findings(findings) == "0:10 1:15 0:20 1:25 0:30"
   expect salvage.summary() == Summary {
     cameras: [
       CameraSummary { camera: 1, kept: 2, was_given_up: true },
@@ -229,7 +202,7 @@ test "a failed read that's retried leaves the timeline whole" {
     findings.push(next else break)
   }
 
-  expect entries_in(findings) == "0:10 1:15 0:20 1:25 0:30"
+  expect written_findings(findings) == "0:10 1:15 0:20 1:25 0:30"
   expect salvage.summary() == whole
 }
 
@@ -244,12 +217,12 @@ test "giving up is refused before the first call and after an entry, and changes
   expect salvage.give_up() fails NoFailedRead {}
   expect salvage.next() is some(:entry(_))
   expect salvage.give_up() fails NoFailedRead {}
-  expect entries_in(finish(edit salvage)) == "1:2 0:3"
+  expect written_findings(finish(edit salvage)) == "1:2 0:3"
   expect salvage.summary() == whole
 }
 
 test "an empty source in a dead card's place keeps a correction on its own camera" {
   var salvage = salvage_of([[], [10, 20], [75, 85]], each(1, 2, 32), [shift(1, 0, 60)])
-  expect entries_in(finish(edit salvage)) == "1:70 2:75 1:80 2:85"
+  expect written_findings(finish(edit salvage)) == "1:70 2:75 1:80 2:85"
   expect salvage.summary() == whole
 }

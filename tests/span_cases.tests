@@ -1,17 +1,8 @@
 // Worked examples of a merge with a span, through the names that a caller has.
 
+import ./helpers { NeverRead, source_of, written }
 import timeline {
   BadSpan, BatchSize, Entry, ListSource, Merger, RanBackwards, Sighting, Source, SpanMerger,
-}
-
-// Each photo's number is its position.
-fn source_of(times: [Int]) -> ListSource {
-  ListSource.new(List.filled_by(times.size, position => Sighting {
-    time: times[position],
-    photo: u32(position),
-    species: 7,
-    animals: 2,
-  }))
 }
 
 fn span_of(
@@ -21,11 +12,6 @@ fn span_of(
   last: Int? = none,
 ) -> SpanMerger<ListSource> {
   SpanMerger.new(times.map(source_of), first, last, batch_size)
-}
-
-// Each entry is written as "camera:time".
-fn written(entries: [Entry]) -> Text {
-  entries.map(entry => "{entry.camera}:{entry.sighting.time}").join(" ")
 }
 
 const survey: List<List<Int>> = [[10, 20, 30, 40], [20, 30, 35], [5, 50]]
@@ -63,16 +49,8 @@ test "a span can be at the smallest or largest time" {
   expect span_of(times, batch_size).list() == everything
 }
 
-data Unreadable {}
-
-Unreadable is Source {
-  fn read_batch(edit self, edit _batch: [Sighting]) -> Size fails nothing {
-    panic("a source was read")
-  }
-}
-
 test "a span that ends before it begins is refused, and nothing is read" {
-  sources = List.filled(each(0, 3), Unreadable {})
+  sources = List.filled(each(0, 3), NeverRead {})
   expect SpanMerger.new(sources, first: 31, last: 30) fails BadSpan { first: 31, last: 30 }
   expect SpanMerger.new(sources, Int.max_value(), Int.min_value()) fails BadSpan { .. }
 }
@@ -81,8 +59,8 @@ expect "{BadSpan { first: 31, last: 30 }}" == "a span's first time, 31, is later
 
 test "one end alone is never refused, and nothing is read until an entry is asked for" {
   time = each(Int.min_value(), Int.max_value())
-  expect SpanMerger.new([Unreadable {}], first: time).failed_camera() is none
-  expect SpanMerger.new([Unreadable {}], last: time).failed_camera() is none
+  expect SpanMerger.new([NeverRead {}], first: time).failed_camera() is none
+  expect SpanMerger.new([NeverRead {}], last: time).failed_camera() is none
 }
 
 data NoSignal {}

@@ -3,11 +3,7 @@
 import system { FakeStdout }
 import ./dead_cards { read_survey }
 import timeline {
-  BatchSize, CameraSummary, ListSource, Salvage, SalvagedEntry, Sighting, Source, Summary,
-}
-
-pub fn seen_at(times: [Int]) -> List<Sighting> {
-  times.map(time => Sighting { time, photo: 0, species: 7, animals: 1 })
+  BatchSize, CameraSummary, Finding, ListSource, Salvage, Sighting, Source, Summary,
 }
 
 pub data Unreadable {}
@@ -41,7 +37,7 @@ pub FlakyCard is Source {
 }
 
 pub data Outcome {
-  entries: List<SalvagedEntry>,
+  findings: List<Finding>,
   reported: List<Int>,
   printed: List<Text>,
   summary: Summary,
@@ -49,22 +45,17 @@ pub data Outcome {
 
 pub fn run_loop<S: Source + Owned>(take cards: List<S>, batch_size: BatchSize) -> Outcome {
   var salvage = Salvage.new(cards, [], batch_size), stdout = FakeStdout.new()
-  var entries = List<SalvagedEntry>(), reported = List<Int>()
+  var findings = List<Finding>(), reported = List<Int>()
   with Console = edit stdout {
     read_survey(
       edit salvage,
-      finding => if finding is :entry(entry) { entries.push(entry) },
+      finding => findings.push(finding),
       (camera, _) => reported.push(camera),
     )
   }
 
   printed = stdout.out.utf8_lossy().lines().map(line => copy line)
-  Outcome { entries, reported, printed, summary: salvage.summary() }
-}
-
-// Each entry is written as "camera:time".
-pub fn Outcome.timeline(self) -> Text {
-  @entries.map(entry => "{entry.camera}:{entry.sighting.time}").join(" ")
+  Outcome { findings, reported, printed, summary: salvage.summary() }
 }
 
 pub fn given_up(camera: Int, kept: Int) -> CameraSummary {
