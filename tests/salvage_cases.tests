@@ -63,6 +63,25 @@ test "a time that's far ahead is kept, and what follows is set aside" {
   expect set_aside_in(findings) == [backwards(0, 2, 12), backwards(0, 3, 13)]
 }
 
+test "what's set aside comes straight after its camera's previous sighting, even within a tie" {
+  findings = salvage_of([[30, 31], [10, 30, 5, 6, 40], [20, 30]], each(1, 2, 32)).list()
+  expect written_findings(findings) == "1:10 2:20 0:30 1:30 (1:5) (1:6) 2:30 0:31 1:40?"
+}
+
+test "what's set aside before its camera has had any kept comes at the smallest time" {
+  least = Int.min_value()
+  findings = salvage_of([[least, 0], [-2, 5], [least]], each(1, 2, 32), [shift(1, 0, least)]).list()
+  expect written_findings(findings) == "0:{least} (1:-2) 2:{least} 1:{least + 5}? 0:0"
+  expect set_aside_in(findings)
+    == [SetAside { camera: 1, position: 0, sighting: seen_at(-2, 0), reason: :out_of_range }]
+}
+
+test "a wrong time that doesn't step back is believed" {
+  var salvage = salvage_of([[10, 11, 9000], [-9000, 12, 13]], each(1, 2, 32))
+  expect written_findings(finish(edit salvage)) == "1:-9000 0:10 0:11 1:12 1:13 0:9000"
+  expect salvage.summary() == whole
+}
+
 test "a salvage of nothing ends at once, and stays ended" {
   var salvage = salvage_of(List.filled(each(0, 1, 17), List<Int>()), 2)
   expect salvage.summary() == not_yet_whole
@@ -142,6 +161,21 @@ test "a wrong correction is refused before anything is read" {
 expect "{BadCorrection { index: 3, correction: shift(2, 0, 1), reason: :unknown_camera }}"
   == "correction 3, for camera 2 at position 0, is wrong: there's no such camera"
 
+fn refusal_of(corrections: [Correction]) -> Text {
+  _ = Salvage.new([NeverRead {}], corrections) catch problem { return "{problem}" }
+  panic("they were accepted")
+}
+
+test "a refusal says what's wrong, and names the camera first if the position is wrong too" {
+  expect refusal_of([shift(0, -1, 1)])
+    == "correction 0, for camera 0 at position -1, is wrong: a position can't be negative"
+  expect refusal_of([shift(1, -1, 1)])
+    == "correction 0, for camera 1 at position -1, is wrong: there's no such camera"
+  expect refusal_of([shift(0, 4, 1), shift(0, 4, 2)])
+    == "correction 1, for camera 0 at position 4, is wrong: "
+      + "an earlier correction has the same camera and position"
+}
+
 data DeadCard {}
 
 // Delivers its sightings, and then fails some number of times before it ends.
@@ -219,6 +253,16 @@ test "giving up is refused before the first call and after an entry, and changes
   expect salvage.give_up() fails NoFailedRead {}
   expect written_findings(finish(edit salvage)) == "1:2 0:3"
   expect salvage.summary() == whole
+}
+
+test "giving up on a new salvage says why it's refused" {
+  var salvage = Salvage.new([NeverRead {}])
+  salvage.give_up() catch problem {
+    expect "{problem}" == "a camera can only be given up on straight after its read has failed"
+    return
+  }
+
+  panic("it was accepted")
 }
 
 test "an empty source in a dead card's place keeps a correction on its own camera" {
