@@ -1,6 +1,6 @@
 import random
 import sim
-import ./tests/helpers { SmallBatch }
+import ./tests/helpers { FlakySource, SmallBatch, Unreadable }
 
 type Streams = List<List<Sighting>>
 
@@ -156,43 +156,20 @@ test "any streams merge up to the first step back" (
   expect merger.next() is none
 }
 
-type Read = short(SmallBatch) | lose_signal
-data NoSignal {}
-
-// Follows its script, and after that fills each batch. It leaves junk wherever it's allowed to.
-type PatchySource { source: ListSource, script: List<Read>, has_ended: Bool = false }
-
-PatchySource is Source {
-  fn read_batch(edit self, edit batch: [Sighting]) -> Size fails NoSignal {
-    if @has_ended { panic("a source was read after its end") }
-    batch.fill(Sighting { time: Int.min_value(), photo: 0, species: 0, animals: 0 })
-    limit: Int = match @script.pop() {
-      some(:lose_signal) => fail NoSignal {}
-      some(:short(size)) => size
-      none => batch.size
-    }
-
-    count = @source.read_batch(edit batch.first_items(limit))
-    @has_ended = count == 0
-    count
-  }
-}
-
-data PatchyCamera { times: List<Time>, script: List<Read> }
+data FlakyCamera { times: List<Time>, failures: List<u8>, limits: List<SmallBatch> }
 
 test "short batches and failed reads change nothing" (
-  cameras: List<PatchyCamera>,
+  cameras: List<FlakyCamera>,
   batch_size: SmallBatch,
 ) {
   streams = streams_at(cameras.map(camera => camera.times.map(time => time.value).sorted()))
-  sources = List.filled_by(cameras.size, at => PatchySource {
-    source: ListSource.new(streams[at]),
-    script: cameras[at].script,
+  sources = List.filled_by(cameras.size, at => {
+    FlakySource.new(streams[at], cameras[at].failures.map(Int), cameras[at].limits)
   })
 
   var merger = Merger.new(sources, batch_size), timeline = List<Entry>()
   loop {
-    next = merger.next() catch NoSignal(_) { continue }
+    next = merger.next() catch Unreadable(_) { continue }
 
     timeline.push(next else break)
   }
@@ -202,14 +179,10 @@ test "short batches and failed reads change nothing" (
 }
 
 test "a source's failure reaches the caller, at the start or partway through" {
-  source = PatchySource {
-    source: ListSource.new(streams_at([[1, 2]])[0]),
-    script: [:lose_signal, :short(1), :lose_signal],
-  }
-
+  source = FlakySource.new(streams_at([[1, 2]])[0], failures: [1, 1], limits: [1])
   var merger = Merger.new([source])
   for time in [1, 2] {
-    expect merger.next() fails NoSignal {}
+    expect merger.next() fails Unreadable {}
     expect merger.next()?.sighting.time == time
   }
 
@@ -219,21 +192,18 @@ test "a source's failure reaches the caller, at the start or partway through" {
 test "the camera whose read failed is named until the next call" {
   streams = streams_at([[1], [2, 0]])
   var merger = Merger.new([
-    PatchySource { source: ListSource.new(streams[0]), script: [] },
-    PatchySource {
-      source: ListSource.new(streams[1]),
-      script: [:lose_signal, :short(1), :lose_signal],
-    },
+    FlakySource.new(streams[0]),
+    FlakySource.new(streams[1], failures: [1, 1], limits: [1]),
   ])
 
   expect merger.failed_camera() is none
-  expect merger.next() fails NoSignal {}
+  expect merger.next() fails Unreadable {}
   expect merger.failed_camera() == 1
   for time in [1, 2] {
     expect merger.next()?.sighting.time == time and merger.failed_camera() is none
   }
 
-  expect merger.next() fails NoSignal {}
+  expect merger.next() fails Unreadable {}
   expect merger.failed_camera() == 1
   expect merger.next() fails RanBackwards { camera: 1, .. }
   expect merger.failed_camera() is none

@@ -1,15 +1,17 @@
 import sim
 import tasks
-import ./loop_runner { Failures, FlakyCard, given_up, run_loop }
-import ../tests/helpers { SmallBatch, entries_in, sightings_at, written_findings }
+import ./loop_runner { run_loop }
+import ../tests/helpers {
+  Failures, FlakySource, SmallBatch, Unreadable, entries_in, sightings_at, written_findings,
+}
 
 test "a card whose first read fails once loses nothing" {
-  outcome = run_loop([FlakyCard.new(sightings_at([1, 2, 3]), failures: [1])], each(1, 8, 30, 32))
+  outcome = run_loop([FlakySource.new(sightings_at([1, 2, 3]), failures: [1])], each(1, 8, 30, 32))
   expect written_findings(outcome.findings) == "0:1 0:2 0:3" and outcome.summary.is_whole
 }
 
 test "the timeline is whole if every read fails twice and then succeeds" {
-  flaky = FlakyCard.new(sightings_at([1, 2, 3]), failures: [2, 2, 2, 2])
+  flaky = FlakySource.new(sightings_at([1, 2, 3]), failures: [2, 2, 2, 2])
   outcome = run_loop(List.filled(3, flaky), each(1, 8, 30, 32))
   expect written_findings(outcome.findings) == "0:1 1:1 2:1 0:2 1:2 2:2 0:3 1:3 2:3"
   expect outcome.printed == ["whole: true"]
@@ -17,26 +19,25 @@ test "the timeline is whole if every read fails twice and then succeeds" {
 
 test "a card that dies is tried three times, and named at the end" {
   batch_size = each(1, 8, 30, 32)
-  good_reads = List.filled(2.ceil_div(batch_size), 0)
-  dying = FlakyCard.new(sightings_at([15, 25]), failures: good_reads + [Int.max_value()])
-  outcome = run_loop([FlakyCard.new(sightings_at([10, 20, 30])), dying], batch_size)
+  dying = FlakySource.failing_at_end([15, 25], failures: Int.max_value(), batch_size: batch_size)
+  outcome = run_loop([FlakySource.new(sightings_at([10, 20, 30])), dying], batch_size)
   expect written_findings(outcome.findings) == "0:10 1:15 0:20 1:25 0:30"
   expect Failures.note.calls.size == 3
   expect outcome.printed == ["gave up on camera 1, with 2 kept", "whole: false"]
 }
 
 test "a camera whose clock stepped back isn't named as given up on" {
-  outcome = run_loop([FlakyCard.new(sightings_at([2, 1]))], 32)
+  outcome = run_loop([FlakySource.new(sightings_at([2, 1]))], 32)
   expect written_findings(outcome.findings) == "0:2 (0:1)" and outcome.printed == ["whole: false"]
 }
 
 data CutShort {}
 
 // Each read takes 1 ms, unless its wait is cut short.
-type SlowCard { inner: FlakyCard }
+type SlowCard { inner: FlakySource }
 
 SlowCard is Source {
-  fn read_batch(edit self, edit batch: [Sighting]) -> Size fails CutShort | loop_runner.Unreadable {
+  fn read_batch(edit self, edit batch: [Sighting]) -> Size fails CutShort | Unreadable {
     if tasks.sleep(1ms) is not :woke { fail CutShort {} }
     @inner.read_batch(edit batch)
   }
@@ -44,7 +45,7 @@ SlowCard is Source {
 
 test "the caller's deadline stops the loop with a failure, and no camera is given up on" {
   var salvage =
-    Salvage.new(List.filled(4000, SlowCard { inner: FlakyCard.new(sightings_at([1, 2, 3])) }))
+    Salvage.new(List.filled(4000, SlowCard { inner: FlakySource.new(sightings_at([1, 2, 3])) }))
   expect tasks.limit_waits(
     20ms,
     () => read_survey(edit salvage, _ => {}, (_, _) => {}),
@@ -52,10 +53,10 @@ test "the caller's deadline stops the loop with a failure, and no camera is give
   expect salvage.summary().cameras.is_empty() and not salvage.summary().is_whole
 }
 
-type Few = Int where 0 <= it <= 4
+type UpToFour = Int where 0 <= it <= 4
 
 // A card has the times from 0 up to its size. Its first reads fail as often as `failures` says.
-data Plan { size: Few, failures: List<Few> }
+data Plan { size: UpToFour, failures: List<UpToFour> }
 
 test "a camera is given up on just when one read of it fails three times" (
   plans: List<Plan>,
@@ -78,7 +79,10 @@ test "a camera is given up on just when one read of it fails three times" (
   }
 
   cards = plans.map(
-    plan => FlakyCard.new(sightings_at(List.filled_by(plan.size, at => at)), plan.failures.map(Int))
+    plan => FlakySource.new(
+      sightings_at(List.filled_by(plan.size, at => at)),
+      plan.failures.map(Int),
+    )
   )
   outcome = run_loop(cards, batch_size)
   expect entries_in(outcome.findings).map(entry => (entry.sighting.time, entry.camera))
@@ -100,7 +104,7 @@ fn stop_after<E>(time: Duration, stop: Stop, work: fn() fails E) fails E {
 // The cards take 18 tries in all, so the stop falls in every try of every read, even a third.
 test "whenever the caller is stopped, the loop fails, and a later run of it gets all the rest" {
   sim.set_max_delay(0ms)
-  slow = SlowCard { inner: FlakyCard.new(sightings_at([1, 2]), failures: [2, 2, 2]) }
+  slow = SlowCard { inner: FlakySource.new(sightings_at([1, 2]), failures: [2, 2, 2]) }
   var salvage = Salvage.new([slow, slow], batch_size: 1), entries = List<(Int, Int)>()
   time = 500us + 1ms * each(0..18)
   expect stop_after(

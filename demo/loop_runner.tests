@@ -1,40 +1,8 @@
-// Cards that fail when they're told to, and a way to put them through README.md's loop.
+// Puts cards through README.md's loop for dead cards, and gathers all that comes of it.
 
 import system { FakeStdout }
+import timeline { BatchSize, CameraSummary, Finding, Salvage, Source, Summary }
 import ./dead_cards { read_survey }
-import timeline {
-  BatchSize, CameraSummary, Finding, ListSource, Salvage, Sighting, Source, Summary,
-}
-
-pub data Unreadable {}
-
-// Its calls let a test count the failures of cards that a salvage owns.
-pub port Failures {
-  note()
-}
-
-pub type FlakyCard { sightings: ListSource, failures: List<Int> }
-
-// Each of the card's first reads fails as often as `failures` says, before it succeeds.
-pub fn FlakyCard.new(take sightings: List<Sighting>, take failures: List<Int> = []) -> FlakyCard {
-  FlakyCard { sightings: ListSource.new(sightings), failures }
-}
-
-pub FlakyCard is Source {
-  fn read_batch(edit self, edit batch: [Sighting]) -> Size fails Unreadable {
-    if @failures.first() is some(left) {
-      if left > 0 {
-        @failures[0] -= 1
-        Failures.note()
-        fail Unreadable {}
-      }
-
-      _ = @failures.remove(0)
-    }
-
-    @sightings.read_batch(edit batch)
-  }
-}
 
 pub data Outcome {
   findings: List<Finding>,

@@ -1,5 +1,7 @@
-import ./loop_runner { Failures, FlakyCard, Unreadable, given_up, run_loop }
-import ../tests/helpers { SmallBatch, entries_in, written_findings }
+import ./loop_runner { given_up, run_loop }
+import ../tests/helpers {
+  Failures, FlakySource, SmallBatch, Unreadable, entries_in, written_findings,
+}
 
 // The times count up from 0.
 fn sightings_of(is_lynx: [Bool]) -> List<Sighting> {
@@ -13,9 +15,9 @@ fn sightings_of(is_lynx: [Bool]) -> List<Sighting> {
   })
 }
 
-fn lynx_among_100(times: [Int], take failures: List<Int> = []) -> OneSpecies<FlakyCard> {
+fn lynx_among_100(times: [Int], take failures: List<Int> = []) -> OneSpecies<FlakySource> {
   sightings = sightings_of(List.filled_by(100, time => times.has(time)))
-  OneSpecies { card: FlakyCard.new(sightings, failures), species: lynx }
+  OneSpecies { card: FlakySource.new(sightings, failures), species: lynx }
 }
 
 test "the first and last of 100 sightings are found, even if the card's third read fails once" {
@@ -48,15 +50,15 @@ test "a caller that's past its deadline gets the card's failure at once" {
   expect salvage.next() is some(:entry(entry)) and entry.sighting.time == 99
 }
 
-type Few = Int where 0 <= it <= 6
+type UpToSix = Int where 0 <= it <= 6
 
 test "a caller who retries gets each lynx once and nothing else, however often reads fail" (
   is_lynx: List<Bool>,
-  failures: List<Few>,
+  failures: List<UpToSix>,
   batch_size: SmallBatch,
 ) {
   all = sightings_of(is_lynx)
-  source = OneSpecies { card: FlakyCard.new(all, failures.map(Int)), species: lynx }
+  source = OneSpecies { card: FlakySource.new(all, failures.map(Int)), species: lynx }
   var salvage = Salvage.new([source], [], batch_size), found = List<Sighting>()
   loop {
     next = salvage.next() catch Unreadable(_) { continue }
@@ -67,15 +69,15 @@ test "a caller who retries gets each lynx once and nothing else, however often r
   expect found == all.filter(each => each.species == lynx)
 }
 
-type UnderThree = Int where 0 <= it <= 2
+type UpToTwo = Int where 0 <= it <= 2
 
 test "README.md's loop gets each lynx from a card whose reads succeed by the third try" (
   is_lynx: List<Bool>,
-  failures: List<UnderThree>,
+  failures: List<UpToTwo>,
   batch_size: SmallBatch,
 ) {
   all = sightings_of(is_lynx)
-  source = OneSpecies { card: FlakyCard.new(all, failures.map(Int)), species: lynx }
+  source = OneSpecies { card: FlakySource.new(all, failures.map(Int)), species: lynx }
   outcome = run_loop([source], batch_size)
   expect entries_in(outcome.findings).map(entry => entry.sighting)
     == all.filter(each => each.species == lynx)

@@ -1,9 +1,11 @@
 // Worked examples of a salvage, through the names that a caller has.
 
-import ./helpers { NeverRead, seen_at, source_of, written_findings }
+import ./helpers {
+  FlakySource, NeverRead, Unreadable, seen_at, sightings_at, source_of, written_findings,
+}
 import timeline {
   BadCorrection, BatchSize, CameraSummary, Correction, Finding, ListSource, Merger, NoFailedRead,
-  RanBackwards, Salvage, SetAside, Sighting, Source, Summary,
+  RanBackwards, Salvage, SetAside, Summary,
 }
 
 fn salvage_of(
@@ -176,36 +178,20 @@ test "a refusal says what's wrong, and names the camera first if the position is
       + "an earlier correction has the same camera and position"
 }
 
-data DeadCard {}
-
-// Delivers its sightings, and then fails some number of times before it ends.
-type FailingCard { source: ListSource, failures: Int }
-
-FailingCard is Source {
-  fn read_batch(edit self, edit batch: [Sighting]) -> Size fails DeadCard {
-    count = @source.read_batch(edit batch)
-    if count == 0 and @failures > 0 {
-      @failures -= 1
-      fail DeadCard {}
-    }
-
-    count
-  }
-}
-
-fn failing_cards(failures: Int) -> List<FailingCard> {
+fn failing_cards(failures: Int, batch_size: BatchSize) -> List<FlakySource> {
   [
-    FailingCard { source: source_of([10, 20, 30]), failures: 0 },
-    FailingCard { source: source_of([15, 25]), failures },
-    FailingCard { source: source_of([]), failures },
+    FlakySource.new(sightings_at([10, 20, 30])),
+    FlakySource.failing_at_end([15, 25], failures, batch_size),
+    FlakySource.failing_at_end([], failures, batch_size),
   ]
 }
 
 test "the other cameras carry on when a dead card is given up on" {
-  var salvage = Salvage.new(failing_cards(Int.max_value()), batch_size: each(1, 2, 32))
+  batch_size = each(1, 2, 32)
+  var salvage = Salvage.new(failing_cards(Int.max_value(), batch_size), [], batch_size)
   var findings = List<Finding>(), failed = List<Int?>()
   loop {
-    next = salvage.next() catch DeadCard(_) {
+    next = salvage.next() catch Unreadable(_) {
       failed.push(salvage.failed_camera())
       salvage.give_up()
       expect salvage.failed_camera() is none
@@ -228,10 +214,11 @@ test "the other cameras carry on when a dead card is given up on" {
 }
 
 test "a failed read that's retried leaves the timeline whole" {
-  var salvage = Salvage.new(failing_cards(1), batch_size: each(1, 2, 32))
+  batch_size = each(1, 2, 32)
+  var salvage = Salvage.new(failing_cards(1, batch_size), [], batch_size)
   var findings = List<Finding>()
   loop {
-    next = salvage.next() catch DeadCard(_) { continue }
+    next = salvage.next() catch Unreadable(_) { continue }
     expect salvage.give_up() fails NoFailedRead {}
     findings.push(next else break)
   }
@@ -241,8 +228,8 @@ test "a failed read that's retried leaves the timeline whole" {
 }
 
 test "the ordinary merge names a dead card too" {
-  var merger = Merger.new(failing_cards(Int.max_value()))
-  expect merger.next() fails DeadCard {}
+  var merger = Merger.new(failing_cards(Int.max_value(), timeline.default_batch_size))
+  expect merger.next() fails Unreadable {}
   expect merger.failed_camera() == 2
 }
 

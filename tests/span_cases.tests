@@ -1,9 +1,7 @@
 // Worked examples of a merge with a span, through the names that a caller has.
 
-import ./helpers { NeverRead, source_of, written }
-import timeline {
-  BadSpan, BatchSize, Entry, ListSource, Merger, RanBackwards, Sighting, Source, SpanMerger,
-}
+import ./helpers { FlakySource, NeverRead, Unreadable, sightings_at, source_of, written }
+import timeline { BadSpan, BatchSize, Entry, ListSource, Merger, RanBackwards, SpanMerger }
 
 fn span_of(
   times: List<List<Int>>,
@@ -63,29 +61,13 @@ test "one end alone is never refused, and nothing is read until an entry is aske
   expect SpanMerger.new([NeverRead {}], last: time).failed_camera() is none
 }
 
-data NoSignal {}
-
-// Fails once, at the read that's numbered `failing_read`, counting from 1.
-type FlakySource { source: ListSource, failing_read: Int?, reads: Int = 0 }
-
-FlakySource is Source {
-  fn read_batch(edit self, edit batch: [Sighting]) -> Size fails NoSignal {
-    @reads += 1
-    if @reads == @failing_read { fail NoSignal {} }
-    @source.read_batch(edit batch)
-  }
-}
-
 test "a failed read is passed on and can be retried, before, in or after the span" {
-  (failing_read, entries_before) = each((2, 0), (3, 1), (5, 4))
-  sources = List.filled_by(survey.size, camera => FlakySource {
-    source: source_of(survey[camera]),
-    failing_read: if camera == 0 { failing_read } else { none },
-  })
-
+  (good_reads, entries_before) = each((1, 0), (2, 1), (4, 4))
+  var sources = survey.map(times => FlakySource.new(sightings_at(times)))
+  sources[0] = FlakySource.new(sightings_at(survey[0]), failures: List.filled(good_reads, 0) + [1])
   var merger = SpanMerger.new(sources, first: 20, last: 30, batch_size: 1), entries = List<Entry>()
   for _ in 0..entries_before { entries.push(merger.next() else panic("it ended early")) }
-  expect merger.next() fails NoSignal {}
+  expect merger.next() fails Unreadable {}
   expect merger.failed_camera() == 0
   while merger.next() is some(entry) { entries.push(entry) }
   expect written(entries) == "0:20 1:20 0:30 1:30"
