@@ -78,16 +78,36 @@ fn announcer(camera: Int, times: [Int]) -> Announcer {
   Announcer { camera, left, rng: random.stream(times.size, camera) }
 }
 
-fn expect_same_answers(times: List<List<Int>>, batch_size: BatchSize) {
-  sources = List.filled_by(times.size, camera => announcer(camera, times[camera]))
-  var plain = sources.map(source => PlainCamera { source })
-  var merger = Merger.new(sources, batch_size), final_answers = 0
+fn announcers(times: List<List<Int>>) -> List<Announcer> {
+  List.filled_by(times.size, camera => announcer(camera, times[camera]))
+}
+
+// All the plain merger's answers, with the last one three times, since it has to stay the same.
+fn plain_answers(times: List<List<Int>>, batch_size: BatchSize) -> List<Answer> {
+  var cameras = announcers(times).map(source => PlainCamera { source })
+  var answers = List<Answer>(), final_answers = 0
   while final_answers < 3 {
-    expected = answer_of(() => plain_next(edit plain, batch_size))
-    expect answer_of(() => merger.next()) == expected
-    expect merger.failed_camera() == if expected is :reading(read) { read.camera } else { none }
-    if expected is :ended | :backwards(_) { final_answers += 1 }
+    answer = answer_of(() => plain_next(edit cameras, batch_size))
+    if answer is :ended | :backwards(_) { final_answers += 1 }
+    answers.push(answer)
   }
+
+  answers
+}
+
+// `call` asks a merger for its next answer, and then for its failed camera.
+fn expect_answers(answers: [Answer], call: fn() -> (Answer, Int?)) {
+  for expected in answers {
+    (answer, failed_camera) = call()
+    expect answer == expected
+    expect failed_camera == if expected is :reading(read) { read.camera } else { none }
+  }
+}
+
+fn expect_same_answers(times: List<List<Int>>, batch_size: BatchSize) {
+  var merger = Merger.new(announcers(times), batch_size)
+  answers = plain_answers(times, batch_size)
+  expect_answers(answers, () => (answer_of(() => merger.next()), merger.failed_camera()))
 }
 
 test "any streams, sorted or not" (times: List<List<Int>>, batch_size: SmallBatch, sorts: Bool) {
@@ -175,21 +195,15 @@ fn expect_same_answers_in_span(
   last: Int?,
   batch_size: BatchSize,
 ) {
-  sources = List.filled_by(times.size, camera => announcer(camera, times[camera]))
+  sources = announcers(times)
   if first is some(start) and last is some(end) and start > end {
     expect SpanMerger.new(sources, first, last, batch_size) fails timeline.BadSpan { .. }
     return
   }
 
-  var plain = sources.map(source => PlainCamera { source })
-  var merger = SpanMerger.new(sources, first, last, batch_size), final_answers = 0
-  while final_answers < 3 {
-    expected = answer_of(() => plain_next(edit plain, batch_size))
-    if is_outside(expected, first, last) { continue }
-    expect answer_of(() => merger.next()) == expected
-    expect merger.failed_camera() == if expected is :reading(read) { read.camera } else { none }
-    if expected is :ended | :backwards(_) { final_answers += 1 }
-  }
+  var merger = SpanMerger.new(sources, first, last, batch_size)
+  answers = plain_answers(times, batch_size).filter(answer => not is_outside(answer, first, last))
+  expect_answers(answers, () => (answer_of(() => merger.next()), merger.failed_camera()))
 }
 
 test "any span of any streams, sorted or not" (

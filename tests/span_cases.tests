@@ -1,7 +1,7 @@
 // Worked examples of a merge with a span, through the names that a caller has.
 
-import ./helpers { FlakySource, NeverRead, Unreadable, sightings_at, source_of, written }
 import timeline { BadSpan, BatchSize, Entry, ListSource, Merger, RanBackwards, SpanMerger }
+import ./helpers { FlakySource, NeverRead, Unreadable, sightings_at, source_of, written }
 
 fn span_of(
   times: List<List<Int>>,
