@@ -19,9 +19,9 @@ pub type Merge<S: Owned> {
   long_tree: LoserTree<SortKey>,
 }
 
-// Keys can't be packed until the earliest time is known. So while the first batches are being read,
-// each camera's key is only its first slot, or `exhausted`.
-pub type Phase = starting(List<ShortKey>) | short_keys | long_keys | stopped(RanBackwards)
+// Short keys can't be packed until the earliest time is known. So while the first batches are being
+// read, the cameras' first keys are gathered as long ones.
+pub type Phase = starting(List<SortKey>) | short_keys | long_keys | stopped(RanBackwards)
 
 pub spec fn Merge.history(self, camera: Int) -> History { @buffers.history(camera) }
 
@@ -160,85 +160,69 @@ fn Merge.start<S: Source + Owned>(edit self) -> Size? {
   claim if old @phase is :stopped(_) { @phase == old @phase }
 
   if @phase is :stopped(problem) { fail problem }
+  keys = @read_first_keys()
+  if @format_for(keys) is some(format) { @start_short(keys, format) } else { @start_long(keys) }
+}
+
+// Returns every camera's first key. If a read fails, the phase keeps those that came before it.
+fn Merge.read_first_keys<S: Source + Owned>(edit self) -> List<SortKey> fails S.Failure {
+  proved require @is_valid(), @phase is :starting(_)
+  claim @has_only_read_since(old self) and @phase is :starting(_)
+  claim if succeeds { @can_start(result) } else { @is_valid() }
+
   :starting(keys) = edit @phase else panic("the merge has started already")
   keys.reserve(@buffers.stream_count() - keys.size)
   while keys.size < @buffers.stream_count() {
-    invariant are_first_slots(@buffers, keys) and have_only_read(@buffers, old @buffers)
+    invariant are_first_keys(@buffers, keys) and have_only_read(@buffers, old @buffers)
 
-    keys.push(@buffers.refill(keys.size).map(slot => u64(slot)) else short_key.exhausted)
+    first = @buffers.refill(keys.size)
+    keys.push(first.map(slot => sort_key.pack(@buffers.slots[slot].time, slot)) else exhausted)
   }
 
-  first_slots = replace(edit keys, [])
-  @build_tree(first_slots)
+  replace(edit keys, [])
 }
 
-fn Merge.build_tree(edit self, take first_slots: List<ShortKey>) -> Size? {
-  proved require are_first_slots(@buffers, first_slots), first_slots.size == @camera_count()
-  proved require is_empty(@long_tree)
+// The format for short keys, unless the first times are too far apart for one or there are none.
+fn Merge.format_for(self, keys: [SortKey]) -> KeyFormat? {
+  proved require @can_start(keys)
+  claim if result is some(format) { @suits(format, keys) }
+
+  earliest = keys.min() else exhausted
+  if earliest == exhausted { return none }
+  slot_bits = loser_tree.levels_for(keys.size) + @buffers.offset_bits
+  format = KeyFormat.new(sort_key.time_of(earliest), slot_bits)
+  proof slots_fit(@buffers, loser_tree.levels_for(keys.size))
+  proof first_keys_have_slots(@buffers, keys)
+  if keys.all(key => format.shorten(key) is not none) { format } else { none }
+}
+
+fn Merge.start_short(edit self, take keys: List<SortKey>, format: KeyFormat) -> Size? {
+  proved require @can_start(keys), @suits(format, keys)
   claim @offers(result) and identical(@buffers, old @buffers)
 
-  var earliest = Int.max_value(), latest = Int.min_value()
-  for camera, slot in first_slots {
-    invariant every done in 0..camera {
-      first_slots[done] == short_key.exhausted or earliest <= @history(done).time_at(0) <= latest
-    }
+  @format = format
+  @short_tree = LoserTree.new(keys.map(key => format.shorten(key) else panic("they all fit")))
 
-    invariant earliest > latest
-      or any done in 0..camera { first_slots[done] != short_key.exhausted }
-
-    proof first_key_is_at_zero(self, first_slots, camera)
-    if slot == short_key.exhausted { continue }
-    time = @buffers.slots[Int(slot)].time
-    (earliest, latest) = (min(earliest, time), max(latest, time))
-  }
-
-  @phase = :long_keys
-  if earliest > latest {  // No camera saw anything.
-    prove every camera: Int { @tracks(camera, 0) and @history(camera).taken == 0 }
-    return none
-  }
-
-  @format = KeyFormat.new(earliest, loser_tree.levels_for(first_slots.size) + @buffers.offset_bits)
-  proof slots_fit(@buffers, loser_tree.levels_for(first_slots.size))
-  prove every camera in 0..first_slots.size {
-    @first_key(first_slots[camera]) == key_at(@history(camera), 0)
-  } by {
-    first_key_is_at_zero(self, first_slots, camera)
-  }
-
-  if @format.pack(latest, 0) is none {
-    @long_tree = LoserTree.new(first_slots.map(slot => @first_key(slot)))
-    proof starts_poised(self, first_slots)
-    proof winner_has_a_slot(self)
-    return long_slot(@long_tree.winner)
-  }
-
-  spec slots = first_slots
-  var keys = take first_slots
-  for camera, edit key in keys {
-    invariant keys.size == slots.size
-      and every left in camera..slots.size { keys[left] == slots[left] }
-    invariant every done in 0..camera {
-      @format.is_key(keys[done]) and @format.lengthen(keys[done]) == key_at(@history(done), 0)
-    }
-
-    proof first_key_is_at_zero(self, slots, camera)
-    key = @format.shorten(@first_key(key)) else panic("the latest one fits")
-  }
-
-  @short_tree = LoserTree.new(keys)
+  // This frees the first keys, so that they and the long tree never take memory together.
+  _ = take keys
   @long_tree.reserve_for(@short_tree)
   @phase = :short_keys
-  prove every camera in 0..slots.size { @head(camera) == key_at(@history(camera), 0) }
-  proof starts_poised(self, slots)
+  prove every camera in 0..@camera_count() { @head(camera) == key_at(@history(camera), 0) }
+  proof starts_poised(self, old keys)
   proof loser_tree.winner_is_least(@short_tree)
   proof any_sighting_beats_the_sentinel(self)
-  @format.slot_of(@short_tree.winner)
+  short_slot(@format, @short_tree.winner)
 }
 
-fn Merge.first_key(self, slot: ShortKey) -> SortKey {
-  if slot == short_key.exhausted { return exhausted }
-  sort_key.pack(@buffers.slots[Int(slot)].time, Int(slot))
+fn Merge.start_long(edit self, keys: [SortKey]) -> Size? {
+  proved require @can_start(keys)
+  claim @offers(result) and identical(@buffers, old @buffers)
+
+  @long_tree = LoserTree.new(keys)
+  @phase = :long_keys
+  proof starts_poised(self, keys)
+  proof winner_has_a_slot(self)
+  long_slot(@long_tree.winner)
 }
 
 // Replaces the winner, which is from `camera`, and returns the new winner's slot.
@@ -264,7 +248,7 @@ inline fn Merge.advance_short(edit self, camera: Size) -> Size? {
   }
 
   proof loser_tree.winner_is_least(@short_tree)
-  if @short_tree.winner == short_key.exhausted { none } else { @format.slot_of(@short_tree.winner) }
+  short_slot(@format, @short_tree.winner)
 }
 
 // Moves to long keys if the camera's next time doesn't fit in a short one.
@@ -329,6 +313,10 @@ fn Merge.resume_long<S: Source + Owned>(edit self, camera: Size) {
   key = @read_key_after(@long_tree.winner)
   @long_tree.resume(camera, key)
   proof resuming_lets_it_advance(before, self, camera)
+}
+
+fn short_slot(format: KeyFormat, key: ShortKey) -> Size? {
+  if key == short_key.exhausted { none } else { format.slot_of(key) }
 }
 
 fn long_slot(key: SortKey) -> Size? {

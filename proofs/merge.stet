@@ -8,7 +8,7 @@ part of merge
 
 pub spec fn Merge.is_valid(self) -> Bool {
   match @phase {
-    :starting(slots) => are_first_slots(@buffers, slots) and is_empty(@long_tree)
+    :starting(keys) => are_first_keys(@buffers, keys) and is_empty(@long_tree)
     :short_keys | :long_keys => @is_running()
     :stopped(problem) => @ran_backwards(problem)
   }
@@ -126,18 +126,32 @@ spec fn is_empty(tree: LoserTree<SortKey>) -> Bool {
 }
 
 // The first cameras have each been read once, and the rest not at all.
-spec fn are_first_slots<S: Owned>(all: Buffers<S>, slots: [ShortKey]) -> Bool {
-  slots.size <= all.stream_count() and every camera in 0..all.stream_count() {
-    is_first_slot(all.history(camera), slots.get(camera))
+spec fn are_first_keys<S: Owned>(all: Buffers<S>, keys: [SortKey]) -> Bool {
+  keys.size <= all.stream_count() and every camera in 0..all.stream_count() {
+    is_first_key(all.history(camera), keys.get(camera))
   }
 }
 
-spec fn is_first_slot(history: History, slot: ShortKey?) -> Bool {
-  history.taken == 0 and match slot {
+spec fn is_first_key(history: History, key: SortKey?) -> Bool {
+  history.taken == 0 and match key {
     none => history.read.is_empty() and not history.has_ended
-    some(first) if first == short_key.exhausted => history.has_ended
-    some(first) => not history.read.is_empty() and first == history.slot_at(0)
+    some(first) => is_known(history, 0) and first == key_at(history, 0)
   }
+}
+
+// Every camera has been read once, and there's no tree yet.
+spec fn Merge.can_start(self, keys: [SortKey]) -> Bool {
+  are_first_keys(@buffers, keys) and keys.size == @camera_count() and is_empty(@long_tree)
+}
+
+// The format has a slot for each of the buffers', and room for all these keys' times.
+spec fn Merge.suits(self, format: KeyFormat, keys: [SortKey]) -> Bool {
+  format.slot_bits == loser_tree.levels_for(@buffers.stream_count()) + @buffers.offset_bits
+    and @buffers.slots.size <= 1 << format.slot_bits
+    and every key in keys {
+      (key == exhausted or 0 <= sort_key.slot_of(key) < @buffers.slots.size)
+        and format.shorten(key) is not none
+    }
 }
 
 spec fn have_only_read<S: Source + Owned>(now: Buffers<S>, before: Buffers<S>) -> Bool {
@@ -174,21 +188,18 @@ proof fn key_is_its_cameras<S: Owned>(all: Buffers<S>, camera: Int, index: Int) 
   }
 }
 
-proof fn first_key_is_at_zero<S: Owned>(merge: Merge<S>, slots: [ShortKey], camera: Int) {
-  require are_first_slots(merge.buffers, slots), 0 <= camera < slots.size
-
-  spec history = merge.history(camera)
-  claim is_known(history, 0) and merge.first_key(slots[camera]) == key_at(history, 0)
-  claim slots[camera] == short_key.exhausted
-    or (slots[camera] < merge.buffers.slots.size
-      and merge.buffers.slots[Int(slots[camera])].time == history.time_at(0)
-      and sort_key.slot_of(merge.first_key(slots[camera])) == slots[camera])
+proof fn first_keys_have_slots<S: Owned>(all: Buffers<S>, keys: [SortKey]) {
+  require are_first_keys(all, keys)
+  claim every camera, key in keys {
+    key == exhausted or 0 <= sort_key.slot_of(key) < all.slots.size
+  } by {
+    key_is_its_cameras(all, camera, 0)
+  }
 }
 
-proof fn starts_poised<S: Owned>(merge: Merge<S>, slots: [ShortKey]) {
-  require are_first_slots(merge.buffers, slots),
-    slots.size == merge.camera_count(),
-    merge.has_valid_tree()
+proof fn starts_poised<S: Owned>(merge: Merge<S>, keys: [SortKey]) {
+  require are_first_keys(merge.buffers, keys), keys.size == merge.camera_count()
+  require merge.has_valid_tree()
   require every camera: Int { merge.head(camera) == key_at(merge.history(camera), 0) }
   require every camera: Int { merge.tail(camera) == merge.head(camera) }
   claim merge.is_poised()
