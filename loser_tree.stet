@@ -193,7 +193,6 @@ pub fn LoserTree.reserve_for<K: TreeKey, Other: TreeKey>(edit self, other: Loser
 
 // Makes `long` a copy of `short` that has long keys. This allocates nothing after `reserve_for`.
 pub fn convert(edit long: LoserTree<SortKey>, short: LoserTree<ShortKey>, format: KeyFormat) {
-  require long.losers.size <= short.losers.size
   proved require short.is_valid(), long.leaf_count() <= short.leaf_count()
   claim long.is_valid() and long.winner == format.lengthen(short.winner)
   claim every stream: Int { long.head(stream) == format.lengthen(short.head(stream)) }

@@ -32,7 +32,6 @@ pub spec fn KeyFormat.is_key(self, key: ShortKey) -> Bool {
 
 // Returns none if the time is out of range.
 pub inline fn KeyFormat.pack(self, time: Int, slot: Size) -> ShortKey? {
-  require slot <= @slot_mask
   proved require slot <= @slot_mask
   claim (result is not none) == (@earliest <= time <= @earliest + @span)
   claim if result is some(key) {
