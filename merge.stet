@@ -2,6 +2,7 @@
 
 part proofs/merge
 
+import hint
 import ./buffers { Buffers, is_next_slot }
 import ./history { History }
 import ./loser_tree { LoserTree }
@@ -108,36 +109,22 @@ pub inline fn Merge.next<S: Source + Owned>(edit self) -> Entry? fails RanBackwa
   claim if @phase is :starting(_) { old @phase is :starting(_) }
   claim LoserTree.advance.calls.size <= 1 and LoserTree.play_ahead.calls.size <= 2
 
-  proof if @phase is :short_keys | :long_keys { leader_was_taken(self) }
-
   // Between calls, the tree's winner is the sighting that was returned last. Replacing it now,
   // and not before it was returned, means that no sighting is in hand when a source fails.
-  winning = if @phase is :short_keys {
-    camera = @buffers.stream_of(@format.slot_of(@short_tree.winner))
-    proof short_key.slot_fits(@format, @short_tree.winner, @buffers.offset_bits)
-    if @short_tree.is_stalled(camera) {
-      prove every other: Int {
-        @tail(other) != @winner() or @winner() == exhausted or other == camera
-      } by {
-        only_the_leader_has_the_winner(self, other)
-      }
-
-      @resume_and_advance_short(camera)
-    } else {
-      proof short_key.lengthening_keeps_order(@format, @short_tree.tail(camera), @short_tree.winner)
-      @advance_short(camera)
+  //
+  // This is inlined into the caller's loop. The hints here and in the steps keep the rare cases
+  // from taking that loop's registers, which would cost a few percent.
+  winning = match @phase {
+    :short_keys => @step_short()
+    :long_keys => @step_long()
+    :starting(_) => {
+      hint.cold_path()
+      @start()
     }
-  } else if @phase is :long_keys {
-    camera = @buffers.stream_of(try long_slot(@long_tree.winner))
-    prove every other: Int { @tail(other) != @winner() or other == camera } by {
-      only_the_leader_has_the_winner(self, other)
+    :stopped(problem) => {
+      hint.cold_path()
+      fail problem
     }
-
-    proof loser_tree.winner_is_least(@long_tree)
-    if @long_tree.is_stalled(camera) { @resume_long(camera) }
-    @advance_long(camera)
-  } else {
-    @start()
   }
 
   proof any_sighting_beats_the_sentinel(self)
@@ -149,17 +136,12 @@ pub inline fn Merge.next<S: Source + Owned>(edit self) -> Entry? fails RanBackwa
   entry
 }
 
-// Reads each camera's first batch, builds a tree, and returns the first winner's slot. A merge
-// that has stopped fails here, which keeps that test out of the caller's loop.
-fn Merge.start<S: Source + Owned>(edit self) -> Size? {
-  proved require @is_valid(), @phase is :starting(_) | :stopped(_)
+// Reads each camera's first batch, builds a tree, and returns the first winner's slot.
+fn Merge.start<S: Source + Owned>(edit self) -> Size? fails S.Failure {
+  proved require @is_valid(), @phase is :starting(_)
   claim @has_only_read_since(old self)
-  claim if succeeds { @offers(result) } else { @is_valid() }
-  claim if fails RanBackwards(problem) { @phase == :stopped(problem) }
-  claim if @phase is :stopped(problem) { fails RanBackwards(problem) }
-  claim if old @phase is :stopped(_) { @phase == old @phase }
+  claim if succeeds { @offers(result) } else { @is_valid() and @phase is :starting(_) }
 
-  if @phase is :stopped(problem) { fail problem }
   keys = @read_first_keys()
   if @format_for(keys) is some(format) { @start_short(keys, format) } else { @start_long(keys) }
 }
@@ -225,6 +207,104 @@ fn Merge.start_long(edit self, keys: [SortKey]) -> Size? {
   long_slot(@long_tree.winner)
 }
 
+// A step replaces the winner, and returns the new winner's slot. If the tree is stalled, it's
+// resumed with the camera's next key, and then it advances. Each width has its own step, since one
+// that tested the width as it went was about 5% slower.
+inline fn Merge.step_short<S: Source + Owned>(edit self) -> Size? {
+  proved require @phase is :short_keys, @is_running()
+  claim @has_only_read_since(old self)
+  claim if succeeds { @offers(result) } else { @is_valid() }
+  claim if fails RanBackwards(problem) { @phase == :stopped(problem) }
+  claim if @phase is :stopped(problem) { fails RanBackwards(problem) }
+  claim @phase is not :starting(_)
+  claim LoserTree.advance.calls.size <= 1 and LoserTree.play_ahead.calls.size <= 2
+
+  proof leader_was_taken(self)
+  proof only_the_leader_is_stalled(self)
+  camera = @buffers.stream_of(@format.slot_of(@short_tree.winner))
+  proof short_key.slot_fits(@format, @short_tree.winner, @buffers.offset_bits)
+  proof short_key.lengthening_keeps_order(@format, @short_tree.tail(camera), @short_tree.winner)
+  if @short_tree.is_stalled(camera) {
+    hint.cold_path()
+
+    // A tree that has ended is always stalled, so the usual case is spared this test.
+    if @short_tree.winner == short_key.exhausted { return none }
+    @resume_short(camera)
+    if @phase is :long_keys { return @advance_long(camera) }
+  }
+
+  @advance_short(camera)
+}
+
+inline fn Merge.step_long<S: Source + Owned>(edit self) -> Size? {
+  proved require @phase is :long_keys, @is_running()
+  claim @has_only_read_since(old self)
+  claim if succeeds { @offers(result) } else { @is_valid() }
+  claim if fails RanBackwards(problem) { @phase == :stopped(problem) }
+  claim if @phase is :stopped(problem) { fails RanBackwards(problem) }
+  claim @phase is not :starting(_)
+  claim LoserTree.advance.calls.size <= 1 and LoserTree.play_ahead.calls.size <= 2
+
+  proof leader_was_taken(self)
+  proof only_the_leader_is_stalled(self)
+  proof loser_tree.winner_is_least(@long_tree)
+  camera = @buffers.stream_of(try long_slot(@long_tree.winner))
+  if @long_tree.is_stalled(camera) {
+    hint.cold_path()
+    @resume_long(camera)
+  }
+
+  @advance_long(camera)
+}
+
+// If the camera's next time doesn't fit in a short key, it's the long tree that gets it.
+fn Merge.resume_short<S: Source + Owned>(edit self, camera: Size) {
+  proved require @phase is :short_keys, @can_resume(camera)
+  claim @has_only_read_since(old self)
+  claim if succeeds { @can_advance(camera) } else { @is_valid() }
+  claim if fails RanBackwards(problem) { @phase == :stopped(problem) }
+  claim if @phase is :stopped(problem) { fails RanBackwards(problem) }
+  claim @phase is not :starting(_)
+  claim LoserTree.play_ahead.calls.size <= 1
+
+  proof leader_was_taken(self)
+  spec before = self
+  key = @read_key_after(@format.lengthen(@short_tree.winner))
+  proof key_is_its_cameras(@buffers, camera, @history(camera).taken)
+  if @format.shorten(key) is some(short) {
+    proof short_key.lengthening_keeps_order(@format, @short_tree.tail(camera), @short_tree.winner)
+    @short_tree.resume(camera, short)
+  } else {
+    @move_to_long_keys()
+    proof loser_tree.winner_is_least(@long_tree)
+    proof only_the_leader_has_the_winner(before, @long_tree.leader())
+    @long_tree.resume(camera, key)
+  }
+
+  proof resuming_lets_it_advance(before, self, camera)
+}
+
+fn Merge.resume_long<S: Source + Owned>(edit self, camera: Size) {
+  proved require @phase is :long_keys, @can_resume(camera)
+  claim @has_only_read_since(old self)
+  claim if succeeds { @phase is :long_keys and @can_advance(camera) } else { @is_valid() }
+  claim if fails RanBackwards(problem) { @phase == :stopped(problem) }
+  claim if @phase is :stopped(problem) { fails RanBackwards(problem) }
+  claim @phase is not :starting(_)
+  claim LoserTree.play_ahead.calls.size <= 1
+
+  spec before = self
+  key = @read_key_after(@long_tree.winner)
+  @long_tree.resume(camera, key)
+  proof resuming_lets_it_advance(before, self, camera)
+}
+
+// This is the only change of width, and a merge never moves back.
+fn Merge.move_to_long_keys(edit self) {
+  loser_tree.convert(edit @long_tree, @short_tree, @format)
+  @phase = :long_keys
+}
+
 // Replaces the winner, which is from `camera`, and returns the new winner's slot.
 inline fn Merge.advance_short(edit self, camera: Size) -> Size? {
   proved require @phase is :short_keys, @can_advance(camera)
@@ -251,38 +331,6 @@ inline fn Merge.advance_short(edit self, camera: Size) -> Size? {
   short_slot(@format, @short_tree.winner)
 }
 
-// Moves to long keys if the camera's next time doesn't fit in a short one.
-fn Merge.resume_and_advance_short<S: Source + Owned>(edit self, camera: Size) -> Size? {
-  proved require @phase is :short_keys, @is_running()
-  proved require @winner() == exhausted or (camera == @leader() and @tail(camera) == @winner())
-  claim @has_only_read_since(old self)
-  claim if succeeds { @offers(result) } else { @is_valid() }
-  claim if fails RanBackwards(problem) { @phase == :stopped(problem) }
-  claim if @phase is :stopped(problem) { fails RanBackwards(problem) }
-  claim @phase is not :starting(_)
-  claim LoserTree.advance.calls.size <= 1 and LoserTree.play_ahead.calls.size <= 2
-
-  proof leader_was_taken(self)
-  if @short_tree.winner == short_key.exhausted { return none }
-  spec before = self
-  key = @read_key_after(@format.lengthen(@short_tree.winner))
-  proof key_is_its_cameras(@buffers, camera, @history(camera).taken)
-  if @format.shorten(key) is some(short) {
-    proof short_key.lengthening_keeps_order(@format, @short_tree.tail(camera), @short_tree.winner)
-    @short_tree.resume(camera, short)
-    proof resuming_lets_it_advance(before, self, camera)
-    return @advance_short(camera)
-  }
-
-  loser_tree.convert(edit @long_tree, @short_tree, @format)
-  @phase = :long_keys
-  proof loser_tree.winner_is_least(@long_tree)
-  proof only_the_leader_has_the_winner(before, @long_tree.leader())
-  @long_tree.resume(camera, key)
-  proof resuming_lets_it_advance(before, self, camera)
-  @advance_long(camera)
-}
-
 inline fn Merge.advance_long(edit self, camera: Size) -> Size? {
   proved require @phase is :long_keys, @can_advance(camera)
   claim @offers(result) and identical(@buffers, old @buffers)
@@ -297,22 +345,6 @@ inline fn Merge.advance_long(edit self, camera: Size) -> Size? {
 
   proof winner_has_a_slot(self)
   long_slot(@long_tree.winner)
-}
-
-fn Merge.resume_long<S: Source + Owned>(edit self, camera: Size) {
-  proved require @phase is :long_keys, @is_running(), @winner() != exhausted
-  proved require camera == @leader() and @tail(camera) == @winner()
-  claim @has_only_read_since(old self)
-  claim if succeeds { @phase is :long_keys and @can_advance(camera) } else { @is_valid() }
-  claim if fails RanBackwards(problem) { @phase == :stopped(problem) }
-  claim if @phase is :stopped(problem) { fails RanBackwards(problem) }
-  claim @phase is not :starting(_)
-  claim LoserTree.play_ahead.calls.size <= 1
-
-  spec before = self
-  key = @read_key_after(@long_tree.winner)
-  @long_tree.resume(camera, key)
-  proof resuming_lets_it_advance(before, self, camera)
 }
 
 fn short_slot(format: KeyFormat, key: ShortKey) -> Size? {

@@ -102,6 +102,11 @@ spec fn Merge.is_running(self) -> Bool {
     and @tracks(leader, @history(leader).taken - Int(@winner() != exhausted))
 }
 
+// The winner is from `camera`, and the tree lacks that camera's next key.
+spec fn Merge.can_resume(self, camera: Int) -> Bool {
+  @is_running() and @winner() != exhausted and camera == @leader() and @tail(camera) == @winner()
+}
+
 spec fn Merge.can_advance(self, camera: Int) -> Bool {
   history = @history(camera)
   (if @phase is :short_keys {
@@ -336,6 +341,15 @@ proof fn only_the_leader_has_the_winner<S: Owned>(merge: Merge<S>, camera: Int) 
     if history.is_good(history.taken + 1) {
       key_is_its_cameras(merge.buffers, camera, history.taken + 1)
     }
+  }
+}
+
+proof fn only_the_leader_is_stalled<S: Owned>(merge: Merge<S>) {
+  require merge.is_running()
+  claim every camera: Int {
+    merge.tail(camera) != merge.winner() or merge.winner() == exhausted or camera == merge.leader()
+  } by {
+    only_the_leader_has_the_winner(merge, camera)
   }
 }
 
