@@ -337,7 +337,7 @@ That salvages 20 million sightings from 4,000 cameras twice, first setting nearl
 - If the source's reads return, so does `next()`. It only panics if a source reports more sightings than its batch holds.
 - The tree is built once. After that, a call of `next()` plays at most two matches for each level of the tree. A match picks the earlier of two sightings.
 
-The first list is in proved.stet, and most of the second is on `Merger` in timeline.stet. stable_sort.stet says what a stable sort is.
+The first list is in proved.stet, and most of the second is on `Merger` in timeline.stet. proofs/stable_sort.stet says what a stable sort is.
 
 **Proved of a merge with a span,** for any streams, span and batches, and for a caller who tries failed reads again:
 - It's refused just when the first time is later than the last, and the failure has both.
@@ -356,7 +356,7 @@ These are on `SpanMerger` in span.stet, and in proved.stet.
 - `failed_camera()` names a camera just when the latest `next()` failed and nothing has been given up on since. Giving up is refused just when it names none, and then changes nothing. Otherwise it ends that camera's stream and no other, and that buffer is never refilled.
 - If the source's reads return, so does `next()`. It only panics if a source reports more sightings than its batch holds, or a count of one camera's sightings overflows an Int.
 
-These are on `Salvage` in salvage.stet, and in proved.stet. salvage_rules.stet says what should become of each sighting.
+These are on `Salvage` in salvage.stet, and in proved.stet. proofs/salvage_rules.stet says what should become of each sighting.
 
 **Where the proofs stop:**
 - They cover a loop that calls `next()`. Stet's own `for` and `list()` are only tested.

@@ -2,7 +2,7 @@
 
 part proofs/buffers
 
-import ./history { History }
+import ./proofs/history { History }
 import ./timeline { BatchSize, Entry, Sighting, Source }
 
 // All the buffers are in `slots`, end to end. It's allocated once, and never grows.

@@ -1,6 +1,6 @@
 // Checks a salvage's clock corrections, and files them by camera.
 
-import ./salvage_rules { fault_in, shift_from }
+import ./proofs/salvage_rules { fault_in, shift_from }
 
 // From `position` in the camera's stream until its next correction, `shift` is added to each
 // recorded time. Shifts don't accumulate. A correction past the stream's end does nothing.

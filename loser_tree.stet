@@ -8,7 +8,7 @@
 
 part proofs/loser_tree
 
-import ./bracket { are_played, climb, is_played, replayed, root_of, winning_leaf }
+import ./proofs/bracket { are_played, climb, is_played, replayed, root_of, winning_leaf }
 import ./short_key { KeyFormat, ShortKey }
 import ./sort_key { SortKey }
 

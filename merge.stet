@@ -4,7 +4,7 @@ part proofs/merge
 
 import hint
 import ./buffers { Buffers, is_next_slot }
-import ./history { History }
+import ./proofs/history { History }
 import ./loser_tree { LoserTree }
 import ./short_key { KeyFormat, ShortKey }
 import ./sort_key { SortKey, exhausted }

@@ -3,10 +3,10 @@
 // sources.
 
 import ./buffers { Buffers }
-import ./salvage_rules {
+import ./proofs/salvage_rules {
   as_recorded, camera_of, fault_in, findings_of, follow_the_rules, kept_streams, timeline_of,
 }
-import ./stable_sort { end_to_end, in_span, is_stable_sort, runs_forwards }
+import ./proofs/stable_sort { end_to_end, in_span, is_stable_sort, runs_forwards }
 import ./timeline {
   BadCorrection, BadSpan, BatchSize, Correction, Entry, Finding, ListSource, Merger, RanBackwards,
   Salvage, Sighting, Source, SpanMerger, Summary,

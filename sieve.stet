@@ -1,7 +1,7 @@
 // Decides what becomes of each of one camera's sightings in a salvage.
 
 import ./corrections { Correction, Shifts, has_shifts_for }
-import ./salvage_rules {
+import ./proofs/salvage_rules {
   as_recorded, camera_of, follow_the_rules, has_counts_of, has_set_aside_since, in_force,
 }
 import ./timeline { Sighting }

@@ -3,7 +3,7 @@
 // It's a type of its own because testing each entry's time in Merger made merges that have no span
 // about 5% slower.
 
-import ./stable_sort { end_to_end, in_span, is_stable_sort, runs_forwards }
+import ./proofs/stable_sort { end_to_end, in_span, is_stable_sort, runs_forwards }
 import ./timeline {
   BatchSize, Entry, ListSource, Merger, RanBackwards, Sighting, Source, default_batch_size,
 }

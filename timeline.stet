@@ -7,7 +7,7 @@ import ./merge { Merge }
 import ./salvage
 import ./sieve
 import ./span
-import ./stable_sort {
+import ./proofs/stable_sort {
   end_to_end, entries_for, from_camera, is_in_order, is_stable_sort, runs_forwards,
 }
 

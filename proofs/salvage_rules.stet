@@ -1,8 +1,8 @@
 // What a salvage should do with each sighting, as its claims state it. None of this is compiled.
 
-import ./corrections { BadCorrectionReason, Correction }
-import ./sieve { CameraSummary, Finding }
-import ./timeline { Entry, Sighting }
+import ../corrections { BadCorrectionReason, Correction }
+import ../sieve { CameraSummary, Finding }
+import ../timeline { Entry, Sighting }
 
 // Why the correction at `index` should be refused, if it should.
 pub spec fn fault_in(all: [Correction], index: Int, camera_count: Int) -> BadCorrectionReason? {
