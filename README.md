@@ -337,7 +337,7 @@ That salvages 20 million sightings from 4,000 cameras twice, first setting nearl
 - If the source's reads return, so does `next()`. It only panics if a source reports more sightings than its batch holds.
 - The tree is built once. After that, a call of `next()` plays at most two matches for each level of the tree. A match picks the earlier of two sightings.
 
-The first list is in proved.stet, and most of the second is on `Merger` in timeline.stet. proofs/stable_sort.stet says what a stable sort is.
+The first list is in proved.stet, and most of the second is on `Merger` in merger.stet. proofs/stable_sort.stet says what a stable sort is.
 
 **Proved of a merge with a span,** for any streams, span and batches, and for a caller who tries failed reads again:
 - It's refused just when the first time is later than the last, and the failure has both.

@@ -3,7 +3,8 @@
 part proofs/buffers
 
 import ./proofs/history { History }
-import ./timeline { BatchSize, Entry, Sighting, Source }
+import ./sighting { Entry, Sighting }
+import ./source { BatchSize, Source }
 
 // All the buffers are in `slots`, end to end. It's allocated once, and never grows.
 //

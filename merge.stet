@@ -4,11 +4,12 @@ part proofs/merge
 
 import hint
 import ./buffers { Buffers, is_next_slot }
-import ./proofs/history { History }
 import ./loser_tree { LoserTree }
+import ./proofs/history { History }
 import ./short_key { KeyFormat, ShortKey }
+import ./sighting { Entry, RanBackwards, Sighting }
 import ./sort_key { SortKey, exhausted }
-import ./timeline { BatchSize, Entry, RanBackwards, Sighting, Source }
+import ./source { BatchSize, Source }
 
 // It uses `short_tree` for as long as the times fit in its keys. `long_tree` has room to take
 // over, so that nothing has to be allocated partway through.

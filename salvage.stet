@@ -7,16 +7,17 @@ part proofs/salvage
 
 import ./buffers { Buffers, is_next_slot }
 import ./corrections { BadCorrection, Correction, shifts_by_camera }
-import ./proofs/history { History }
 import ./loser_tree { LoserTree }
+import ./proofs/history { History }
 import ./proofs/salvage_rules {
   as_recorded, camera_of, fault_in, findings_of, follow_the_rules, has_counts_of, kept_streams,
   timeline_of,
 }
-import ./sieve { CameraSummary, Finding, Sieve }
-import ./sort_key { SortKey, exhausted }
 import ./proofs/stable_sort { end_to_end, entries_for, from_camera, is_in_order, is_stable_sort }
-import ./timeline { BatchSize, Entry, Sighting, Source, default_batch_size }
+import ./sieve { CameraSummary, Finding, Sieve }
+import ./sighting { Entry, Sighting }
+import ./sort_key { SortKey, exhausted }
+import ./source { BatchSize, Source, default_batch_size }
 
 // An iterator over a survey's findings. It's unique, since a copy would give them again.
 // A `for` or `list()` uses it up, so call `next` if you'll want its summary.

@@ -4,7 +4,7 @@ import ./corrections { Correction, Shifts, has_shifts_for }
 import ./proofs/salvage_rules {
   as_recorded, camera_of, follow_the_rules, has_counts_of, has_set_aside_since, in_force,
 }
-import ./timeline { Sighting }
+import ./sighting { Sighting }
 
 // What a salvage hands out for each sighting.
 pub type Finding = entry(SalvagedEntry) | set_aside(SetAside)

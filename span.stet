@@ -3,10 +3,10 @@
 // It's a type of its own because testing each entry's time in Merger made merges that have no span
 // about 5% slower.
 
+import ./merger { Merger }
 import ./proofs/stable_sort { end_to_end, in_span, is_stable_sort, runs_forwards }
-import ./timeline {
-  BatchSize, Entry, ListSource, Merger, RanBackwards, Sighting, Source, default_batch_size,
-}
+import ./sighting { Entry, RanBackwards, Sighting }
+import ./source { BatchSize, ListSource, Source, default_batch_size }
 
 // An iterator over the part of the timeline from `first` to `last`, with both included.
 pub unique type SpanMerger<S: Source + Owned> { merger: Merger<S>, first: Int?, last: Int? }

@@ -1,7 +1,7 @@
 // What has happened to one camera's stream so far. The claims of the buffers and the merger are
 // written in these terms. None of this is compiled.
 
-import ../timeline { Sighting }
+import ../sighting { Sighting }
 
 // `read` is all that the camera's source has delivered, and the first `taken` of those have been
 // handed out. The camera's buffer is the slots in `start..end`.

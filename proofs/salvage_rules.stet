@@ -2,7 +2,7 @@
 
 import ../corrections { BadCorrectionReason, Correction }
 import ../sieve { CameraSummary, Finding }
-import ../timeline { Entry, Sighting }
+import ../sighting { Entry, Sighting }
 
 // Why the correction at `index` should be refused, if it should.
 pub spec fn fault_in(all: [Correction], index: Int, camera_count: Int) -> BadCorrectionReason? {

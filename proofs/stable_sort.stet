@@ -1,6 +1,6 @@
 // The timeline that SPEC.md asks for, as the merger's claims state it. None of this is compiled.
 
-import ../timeline { Entry, Sighting }
+import ../sighting { Entry, Sighting }
 
 // The entries are in time order, and those at any one time are just the original's, in their order.
 pub spec fn is_stable_sort(entries: [Entry], original: [Entry]) -> Bool {
