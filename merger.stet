@@ -1,5 +1,7 @@
 // The ordinary merge as a caller sees it, with its claims. merge.stet has the workings.
 
+pub module  // timeline.stet says why.
+
 import ./merge { Merge }
 import ./proofs/stable_sort {
   end_to_end, entries_for, from_camera, is_in_order, is_stable_sort, runs_forwards,

@@ -1,5 +1,7 @@
 // What a camera reports, and what an ordinary merge gives for it.
 
+pub module  // timeline.stet says why.
+
 // Any Int is a valid time. All the cameras have to use one unit, such as milliseconds since 1970.
 // The merge never looks at the other fields.
 pub data Sighting { time: Int, photo: u32, species: u16, animals: u16 }

@@ -1,5 +1,7 @@
 // How a camera's stream is supplied, a batch at a time.
 
+pub module  // timeline.stet says why.
+
 import ./sighting { Sighting }
 
 // The most sightings that a source is asked for at once.

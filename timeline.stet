@@ -1,6 +1,9 @@
 // Merges camera traps' time-ordered streams of sightings into one timeline.
 //
 // This is the list of all the names that a caller can use. Each is described where it's declared.
+//
+// sighting.stet, source.stet and merger.stet are pub modules too, though nobody needs to import
+// them. An alias isn't enough for a library whose own public source or iterator names their types.
 
 pub module
 
