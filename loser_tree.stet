@@ -213,6 +213,7 @@ pub fn convert(edit long: LoserTree<SortKey>, short: LoserTree<ShortKey>, format
 // stream's next key before it can go on.
 pub fn LoserTree.is_stalled(self, stream: Size) -> Bool {
   proved require @is_valid(), stream < @leaf_count(), stream == @leader() or @winner == K.exhausted
+  proved require every key: K { key <= K.exhausted }  // The trait has no claim that says so.
   claim if result {
     any stalled: Int { @tail(stalled) == @winner }
   }

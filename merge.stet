@@ -103,12 +103,9 @@ pub inline fn Merge.next<S: Source + Owned>(edit self) -> Entry? fails RanBackwa
   claim if @phase is :stopped(problem) { fails RanBackwards(problem) }
   claim if old @phase is :stopped(_) { @phase == old @phase }
 
-  // The tree is built once. After that, one key goes up from a group in each call, and at most two
-  // climb within it: the one that the group was stalled for, and the one that plays ahead.
-  claim if old @phase is not :starting(_) { LoserTree.new never called }
+  // It starts only once. `cost_of_next`, in proved.stet, counts its work after that.
   claim if succeeds { @phase is not :starting(_) }
   claim if @phase is :starting(_) { old @phase is :starting(_) }
-  claim LoserTree.advance.calls.size <= 1 and LoserTree.play_ahead.calls.size <= 2
 
   // Between calls, the tree's winner is the sighting that was returned last. Replacing it now,
   // and not before it was returned, means that no sighting is in hand when a source fails.
@@ -218,7 +215,6 @@ inline fn Merge.step_short<S: Source + Owned>(edit self) -> Size? {
   claim if fails RanBackwards(problem) { @phase == :stopped(problem) }
   claim if @phase is :stopped(problem) { fails RanBackwards(problem) }
   claim @phase is not :starting(_)
-  claim LoserTree.advance.calls.size <= 1 and LoserTree.play_ahead.calls.size <= 2
 
   proof leader_was_taken(self)
   proof only_the_leader_is_stalled(self)
@@ -244,7 +240,6 @@ inline fn Merge.step_long<S: Source + Owned>(edit self) -> Size? {
   claim if fails RanBackwards(problem) { @phase == :stopped(problem) }
   claim if @phase is :stopped(problem) { fails RanBackwards(problem) }
   claim @phase is not :starting(_)
-  claim LoserTree.advance.calls.size <= 1 and LoserTree.play_ahead.calls.size <= 2
 
   proof leader_was_taken(self)
   proof only_the_leader_is_stalled(self)
@@ -266,7 +261,6 @@ fn Merge.resume_short<S: Source + Owned>(edit self, camera: Size) {
   claim if fails RanBackwards(problem) { @phase == :stopped(problem) }
   claim if @phase is :stopped(problem) { fails RanBackwards(problem) }
   claim @phase is not :starting(_)
-  claim LoserTree.play_ahead.calls.size <= 1
 
   proof leader_was_taken(self)
   spec before = self
@@ -292,7 +286,6 @@ fn Merge.resume_long<S: Source + Owned>(edit self, camera: Size) {
   claim if fails RanBackwards(problem) { @phase == :stopped(problem) }
   claim if @phase is :stopped(problem) { fails RanBackwards(problem) }
   claim @phase is not :starting(_)
-  claim LoserTree.play_ahead.calls.size <= 1
 
   spec before = self
   key = @read_key_after(@long_tree.winner)
@@ -302,6 +295,8 @@ fn Merge.resume_long<S: Source + Owned>(edit self, camera: Size) {
 
 // This is the only change of width, and a merge never moves back.
 fn Merge.move_to_long_keys(edit self) {
+  proved require @phase is :short_keys, @has_valid_tree()
+
   loser_tree.convert(edit @long_tree, @short_tree, @format)
   @phase = :long_keys
 }

@@ -108,6 +108,16 @@ test "a camera that runs backwards is reported, within a batch or between two" {
   }
 }
 
+test "when four thousand clocks are all reset, it's the first camera that's reported" {
+  merger = merger_of(streams_at(List.filled(4000, [1_000_000, 1, 2].list())), default_batch_size)
+  expect merger.count() fails RanBackwards {
+    camera: 0,
+    photo: 2,
+    previous_time: 1_000_000,
+    time: 1,
+  }
+}
+
 test "a step back from the largest time is reported" {
   time = each(Int.min_value(), Int.max_value() - 1)
   expect merger_of(streams_at([[Int.max_value(), time]]), 1).list() fails RanBackwards { .. }

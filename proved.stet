@@ -3,6 +3,8 @@
 // sources.
 
 import ./buffers { Buffers }
+import ./loser_tree { LoserTree }
+import ./merge { Merge }
 import ./proofs/salvage_rules {
   as_recorded, camera_of, fault_in, findings_of, follow_the_rules, kept_streams, timeline_of,
 }
@@ -150,7 +152,26 @@ pub fn next_of_anything(edit merger: Merger<AnySource>) -> Entry? fails RanBackw
   merger.next()
 }
 
-// The same for a span. This call needn't end, since a source may go on forever outside the span.
+// What a call of `next` costs. The tree is built once. After that, one key goes up from a group in
+// each call, and at most two climb within it: the one that the group was stalled for, and the one
+// that plays ahead.
+//
+// These can't go on `Merge.next`. A program in this package that makes no Merger would have to
+// prove them for an unknown source, whose calls a proof can't follow.
+pub fn cost_of_next(edit merge: Merge<AnySource>) -> Entry? fails RanBackwards | NoSignal {
+  proved require merge.is_valid()
+  claim if (old merge).phase is not :starting(_) { LoserTree.new never called }
+  claim LoserTree.advance.calls.size <= 1
+
+  // This says that there's no third call. As a limit of 2 on the whole count, it's too slow to
+  // prove.
+  claim before LoserTree.play_ahead(_, _, _, _) { LoserTree.play_ahead.calls.size <= 1 }
+
+  merge.next()
+}
+
+// As `next_of_anything`, for a span. This call needn't end, since a source may go on forever
+// outside the span.
 pub fn span_next_of_anything(edit merger: SpanMerger<AnySource>) -> Entry?
     fails RanBackwards | NoSignal {
   claim never panics except [buffers.refuse_count]

@@ -6,7 +6,7 @@
 import ./merger { Merger }
 import ./proofs/stable_sort { end_to_end, in_span, is_stable_sort, runs_forwards }
 import ./sighting { Entry, RanBackwards, Sighting }
-import ./source { BatchSize, ListSource, Source, default_batch_size }
+import ./source { BatchSize, Source, default_batch_size }
 
 // An iterator over the part of the timeline from `first` to `last`, with both included.
 pub unique type SpanMerger<S: Source + Owned> { merger: Merger<S>, first: Int?, last: Int? }
@@ -114,10 +114,4 @@ pub SpanMerger<S: Source + Owned> is Iterator {
       if (@first else time) <= time <= (@last else time) { return entry }
     }
   }
-}
-
-// This is only for the prover. Without it, a program in this package that has no span would have
-// `next` proved for an unknown source, where Merge's claims about its calls can't be followed.
-pub fn next_of_lists(edit merger: SpanMerger<ListSource>) -> Entry? fails RanBackwards {
-  merger.next()
 }

@@ -1,10 +1,10 @@
 // Times two salvages of made-up sightings, and checks each finding as it comes out. Every camera's
-// clock is reset after its first sighting. That stops an ordinary merge at once, and the first
-// salvage sets nearly everything aside. The second corrects the clocks, and keeps it all.
+// clock is reset after its first sighting. The first salvage sets nearly everything aside. The
+// second corrects the clocks, and keeps it all.
 //
 // Usage: salvage [SIGHTINGS_PER_CAMERA]
 
-import timeline { Correction, Finding, Merger, Salvage, Sighting, Source }
+import timeline { Correction, Finding, Salvage, Sighting, Source }
 
 const camera_count = 4000
 const first_time = 1_000_000
@@ -58,13 +58,6 @@ fn salvage_and_check(per_camera: PerCamera, corrections: [Correction]) {
   Log.line("that took {Clock.monotonic() - start}")
 }
 
-// The prover can't follow Merger's claims in a program of this package that never makes one.
-fn try_ordinary_merge(per_camera: PerCamera) {
-  _ = Merger.new(List.filled(camera_count, ResetCamera { total: per_camera })).count() catch step {
-    Console.print("an ordinary merge stops: {step}")
-  }
-}
-
 fn parse_size(args: [Setting]) -> PerCamera? {
   if args.is_empty() { return 5000 }
   [per_camera] = args else return none
@@ -77,7 +70,6 @@ fn main() -> u8 {
     return 2
   }
 
-  try_ordinary_merge(per_camera)
   salvage_and_check(per_camera, [])
   salvage_and_check(per_camera, List.filled_by(camera_count, camera => Correction {
     camera,

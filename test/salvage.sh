@@ -9,7 +9,6 @@ stet build bench/salvage.stet -o "$folder/salvage"
 # It takes a few seconds. The limit leaves room for a slow, busy machine.
 timeout 40 "$folder/salvage" > "$folder/output"
 diff - "$folder/output" <<END
-an ordinary merge stops: camera 0 ran backwards at photo 1, from time 1000000 to 1
 kept 4,000, set aside 19,996,000, 4000 cameras listed
 kept 20,000,000, set aside 0, whole
 END
