@@ -4,7 +4,7 @@ part proofs/buffers
 
 import ./proofs/history { History }
 import ./sighting { Entry, Sighting }
-import ./source { BatchSize, Source }
+import ./source { BatchSize, Source, default_batch_size }
 
 // All the buffers are in `slots`, end to end. It's allocated once, and never grows.
 //
@@ -69,6 +69,7 @@ pub spec fn Buffers.is_waiting(self, slot: Size) -> Bool {
 pub type OffsetBits = Int where 0 <= it < 64
 
 const slots_per_cache_line = 4
+const lines_per_default_batch = default_batch_size / slots_per_cache_line
 
 pub fn Buffers.new<S: Source + Owned>(take sources: List<S>, batch_size: BatchSize) -> Buffers<S> {
   claim result.stream_count() == sources.size and result.failed_stream is none
@@ -110,7 +111,10 @@ pub inline fn Buffers.peek_time_after(self, slot: Size) -> Int? {
   proof slot_is_in_its_stream(self, slot)
   if @ends_batch(slot) {
     @sources.prefetch(@stream_of(slot))
-    for line in 1..8 { @slots.prefetch(slot - line * slots_per_cache_line) }
+
+    // The refill will write over the whole batch. That ends at `slot`, whose line is in the cache
+    // already, so this asks for the lines before it. A fixed count lets the loop be unrolled.
+    for line in 1..lines_per_default_batch { @slots.prefetch(slot - line * slots_per_cache_line) }
     return none
   }
 
