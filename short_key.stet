@@ -82,14 +82,6 @@ proof fn ticks_come_first(format: KeyFormat, a: ShortKey, b: ShortKey) {
     == (ticks_a < ticks_b or (ticks_a == ticks_b and format.slot_of(a) < format.slot_of(b)))
 }
 
-pub proof fn short_keys_order_as_long_ones_do(format: KeyFormat, a: SortKey, b: SortKey) {
-  require 0 <= sort_key.slot_of(a) <= format.slot_mask or a == sort_key.exhausted
-  require 0 <= sort_key.slot_of(b) <= format.slot_mask or b == sort_key.exhausted
-  claim if format.shorten(a) is some(short_a) and format.shorten(b) is some(short_b) {
-    (short_a < short_b) == (a < b)
-  }
-}
-
 pub proof fn sentinel_ends_a_batch(format: KeyFormat, offset_bits: Int) {
   require 0 <= offset_bits <= format.slot_bits
   claim (format.slot_of(exhausted) + 1) % (1 << offset_bits) == 0

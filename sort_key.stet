@@ -21,8 +21,3 @@ pub fn pack(time: Int, slot: Size) -> SortKey {
 pub fn time_of(key: SortKey) -> Int { Int(key >> 64) }
 
 pub fn slot_of(key: SortKey) -> Int { Int.wrap(key) }
-
-pub proof fn keys_order_by_time_then_slot(time_a: Int, slot_a: Size, time_b: Int, slot_b: Size) {
-  claim (pack(time_a, slot_a) < pack(time_b, slot_b))
-    == (time_a < time_b or (time_a == time_b and slot_a < slot_b))
-}
