@@ -181,14 +181,15 @@ pub fn span_next_of_anything(edit merger: SpanMerger<AnySource>) -> Entry?
 
 // The merger's claims know of a source only by the history that `refill` keeps. This says that a
 // refill reads just once, and that the history has what the source really answered.
-pub fn refill_from_anything(edit all: Buffers<AnySource>, stream: Size) -> Size? fails NoSignal {
-  spec before = (old all).history(stream)
+pub fn refill_from_anything(edit buffers: Buffers<AnySource>, stream: Size) -> Size?
+    fails NoSignal {
+  spec before = (old buffers).history(stream)
   proved require before.taken == before.read.size and not before.has_ended
   claim Radio.receive.calls.size == 1
   claim fails == (Radio.receive returned none)
   claim if succeeds {
     every Radio.receive(batch) returned answer {
-      after = all.history(stream)
+      after = buffers.history(stream)
       answer is some(count)
         and count <= batch.size
         and after.read == before.read + batch[..count]
@@ -196,7 +197,7 @@ pub fn refill_from_anything(edit all: Buffers<AnySource>, stream: Size) -> Size?
     }
   }
 
-  all.refill(stream)
+  buffers.refill(stream)
 }
 
 // Proofs know nothing of this answer either, so it stands for any caller's choices.
@@ -265,7 +266,7 @@ pub fn salvage_patchy(
 }
 
 // This has the salvage's own claims proved for whatever a source does.
-pub fn salvage_anything(edit salvage: Salvage<AnySource>) -> Finding? fails NoSignal {
+pub fn salvage_next_of_anything(edit salvage: Salvage<AnySource>) -> Finding? fails NoSignal {
   claim never panics except [buffers.refuse_count, sieve.Sieve.sift]
   claim terminates
 

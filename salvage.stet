@@ -5,7 +5,7 @@
 
 part proofs/salvage
 
-import ./buffers { Buffers, is_next_slot }
+import ./buffers { Buffers, buffers_are_apart, is_next_slot }
 import ./corrections { BadCorrection, Correction, shifts_by_camera }
 import ./loser_tree { LoserTree }
 import ./proofs/history { History }
@@ -219,8 +219,7 @@ pub fn Salvage.summary(self) -> Summary {
         or findings_of(@findings, camera).any(each => each is :set_aside(_)))
   }
 
-  cameras =
-    @sieves.map(each => each.summary).filter(camera => camera.set_aside > 0 or camera.was_given_up)
+  cameras = @sieves.map(each => each.summary).filter(own => own.set_aside > 0 or own.was_given_up)
   has_ended = @phase is :running and @tree.winner == exhausted
   Summary { cameras, is_whole: has_ended and cameras.is_empty() }
 }
@@ -228,65 +227,67 @@ pub fn Salvage.summary(self) -> Summary {
 // These take a salvage's fields, since its claims don't hold partway through a call.
 fn read_first_keys<S: Source + Owned>(
   edit keys: List<SortKey>,
-  edit all: Buffers<S>,
+  edit buffers: Buffers<S>,
   sieves: [Sieve],
 ) {
-  proved require are_in_step(all, sieves), are_first_keys(keys, all, sieves)
-  claim are_in_step(all, sieves)
-    and are_first_keys(keys, all, sieves)
-    and has_only_read(all, old all)
-  claim fails == (all.failed_stream is not none)
+  proved require are_in_step(buffers, sieves), are_first_keys(keys, buffers, sieves)
+  claim are_in_step(buffers, sieves)
+    and are_first_keys(keys, buffers, sieves)
+    and streams_continue(buffers, old buffers)
+  claim fails == (buffers.failed_stream is not none)
   claim if succeeds { keys.size == sieves.size }
 
   keys.reserve(sieves.size - keys.size)
   while keys.size < sieves.size {
-    invariant are_in_step(all, sieves) and are_first_keys(keys, all, sieves)
-    invariant has_only_read(all, old all)
+    invariant are_in_step(buffers, sieves) and are_first_keys(keys, buffers, sieves)
+    invariant streams_continue(buffers, old buffers)
 
     camera = keys.size
-    slot = if sieves[camera].summary.was_given_up { none } else { all.refill(camera) }
-    keys.push(key_of(all, sieves[camera], slot))
+    slot = if sieves[camera].summary.was_given_up { none } else { buffers.refill(camera) }
+    keys.push(key_of(buffers, sieves[camera], slot))
   }
 }
 
 // A sighting's key depends on what became of the one before it, so no group plays ahead.
 fn replace_winner<S: Source + Owned>(
   edit tree: LoserTree<SortKey>,
-  edit all: Buffers<S>,
+  edit buffers: Buffers<S>,
   sieves: [Sieve],
 ) {
-  proved require are_in_step(all, sieves), has_handed_out_winner(tree, all, sieves)
-  claim are_in_step(all, sieves) and has_only_read(all, old all)
+  proved require are_in_step(buffers, sieves), has_handed_out_winner(tree, buffers, sieves)
+  claim are_in_step(buffers, sieves) and streams_continue(buffers, old buffers)
   claim if succeeds {
-    is_poised(tree, all, sieves)
+    is_poised(tree, buffers, sieves)
       and may_win_after(tree, winning_time(old tree), (old tree).leader())
   } else {
     identical(tree, old tree)
-      and has_handed_out_winner(tree, all, sieves)
-      and all.failed_stream is not none
+      and has_handed_out_winner(tree, buffers, sieves)
+      and buffers.failed_stream is not none
   }
 
   spec before = tree
-  spec unread = all
+  spec unread = buffers
   proof loser_tree.winner_is_least(tree)
   last_slot = sort_key.slot_of(tree.winner)
-  camera = all.stream_of(last_slot)
-  slot = if sieves[camera].summary.was_given_up { none } else { all.slot_after(last_slot) }
-  tree.resume(camera, key_of(all, sieves[camera], slot))
+  camera = buffers.stream_of(last_slot)
+  slot = if sieves[camera].summary.was_given_up { none } else { buffers.slot_after(last_slot) }
+  tree.resume(camera, key_of(buffers, sieves[camera], slot))
   _ = tree.advance(camera)
-  prove is_poised(tree, all, sieves)
-  proof winner_is_waiting(tree, all, sieves)
-  proof buffers.buffers_are_apart(all, camera)
+  prove is_poised(tree, buffers, sieves)
+  proof winner_is_waiting(tree, buffers, sieves)
+  proof buffers_are_apart(buffers, camera)
 }
 
 fn sift_winner<S: Source + Owned>(
   tree: LoserTree<SortKey>,
-  edit all: Buffers<S>,
+  edit buffers: Buffers<S>,
   edit sieves: [Sieve],
 ) -> Finding {
-  proved require are_in_step(all, sieves), is_poised(tree, all, sieves), tree.winner != exhausted
-  claim are_in_step(all, sieves) and has_handed_out_winner(tree, all, sieves)
-  claim all.failed_stream is none and all.has_same_streams(old all)
+  proved require are_in_step(buffers, sieves),
+    is_poised(tree, buffers, sieves),
+    tree.winner != exhausted
+  claim are_in_step(buffers, sieves) and has_handed_out_winner(tree, buffers, sieves)
+  claim buffers.failed_stream is none and buffers.has_same_streams(old buffers)
   claim camera_of(result) == tree.leader()
   claim if result is :entry(entry) { entry.sighting.time == winning_time(tree) }
   claim every camera, each in sieves {
@@ -294,20 +295,20 @@ fn sift_winner<S: Source + Owned>(
     each.findings == before.findings + (if camera == tree.leader() { [result] } else { [] })
       and each.corrections == before.corrections
       and each.summary.was_given_up == before.summary.was_given_up
-      and all.history(camera).read == (old all).history(camera).read
+      and buffers.history(camera).read == (old buffers).history(camera).read
   }
 
-  proof winner_is_waiting(tree, all, sieves)
-  Entry { camera, sighting } = all.hand_out(sort_key.slot_of(tree.winner))
+  proof winner_is_waiting(tree, buffers, sieves)
+  Entry { camera, sighting } = buffers.hand_out(sort_key.slot_of(tree.winner))
   sieves[camera].sift(sighting)
 }
 
 // The key of a camera's next sighting, which is in `slot` if there is one.
-fn key_of<S: Owned>(all: Buffers<S>, camera: Sieve, slot: Size?) -> SortKey {
-  spec history = all.history(camera.summary.camera)
+fn key_of<S: Owned>(buffers: Buffers<S>, sieve: Sieve, slot: Size?) -> SortKey {
+  spec history = buffers.history(sieve.summary.camera)
   proved require is_next_slot(history, slot)
-  claim is_next_key(result, history, camera)
+  claim is_next_key(result, history, sieve)
 
   next = slot else return exhausted
-  sort_key.pack(camera.turn_of(all.slots[next]), next)
+  sort_key.pack(sieve.turn_of(buffers.slots[next]), next)
 }

@@ -13,34 +13,39 @@ pub const exhausted: ShortKey = 0xffff_ffff_ffff_ffff
 // No list has more than 2^56 items.
 pub type SlotBits = Int where 1 <= it <= 56
 
-// Says how one merge packs its keys. They can hold the times from `earliest` to `earliest + span`.
-pub type KeyFormat { earliest: Int, span: u64, pub readonly slot_bits: SlotBits, slot_mask: Size }
-  where span < exhausted >> slot_bits,
+// Says how one merge packs its keys. They can hold the times up to `max_ticks` after `earliest`.
+pub type KeyFormat {
+  earliest: Int,
+  max_ticks: u64,
+  pub readonly slot_bits: SlotBits,
+  slot_mask: Size,
+}
+  where max_ticks < exhausted >> slot_bits,
     slot_mask == (1 << slot_bits) - 1,
-    i128(earliest) + span <= Int.max_value()
+    i128(earliest) + max_ticks <= Int.max_value()
 
 pub fn KeyFormat.new(earliest: Int, slot_bits: SlotBits) -> KeyFormat {
   // The highest count isn't used, since with the last slot it would be `exhausted`.
-  span = min(i128(exhausted >> slot_bits) - 1, i128(Int.max_value()) - earliest)
-  KeyFormat { earliest, span: u64(span), slot_bits, slot_mask: (1 << slot_bits) - 1 }
+  max_ticks = min(i128(exhausted >> slot_bits) - 1, i128(Int.max_value()) - earliest)
+  KeyFormat { earliest, max_ticks: u64(max_ticks), slot_bits, slot_mask: (1 << slot_bits) - 1 }
 }
 
 // True of `exhausted`, and of whatever `pack` returns.
 pub spec fn KeyFormat.is_key(self, key: ShortKey) -> Bool {
-  key == exhausted or key >> @slot_bits <= @span
+  key == exhausted or key >> @slot_bits <= @max_ticks
 }
 
 // Returns none if the time is out of range.
 pub inline fn KeyFormat.pack(self, time: Int, slot: Size) -> ShortKey? {
   proved require slot <= @slot_mask
-  claim (result is not none) == (@earliest <= time <= @earliest + @span)
+  claim (result is not none) == (@earliest <= time <= @earliest + @max_ticks)
   claim if result is some(key) {
     key < exhausted and @is_key(key) and @lengthen(key) == sort_key.pack(time, slot)
   }
 
-  // A time before the earliest wraps around to more than the span, so one test covers both ends.
+  // A time before the earliest wraps around to more than `max_ticks`, so one test covers both ends.
   ticks = u64.wrap(time -% @earliest)
-  if ticks <= @span { (ticks << @slot_bits) | u64(slot) } else { none }
+  if ticks <= @max_ticks { (ticks << @slot_bits) | u64(slot) } else { none }
 }
 
 pub fn KeyFormat.slot_of(self, key: ShortKey) -> Size { Int(key & u64(@slot_mask)) }
@@ -53,14 +58,15 @@ pub fn KeyFormat.shorten(self, key: SortKey) -> ShortKey? {
   @pack(sort_key.time_of(key), sort_key.slot_of(key))
 }
 
-// The only key past the span is `exhausted`. Testing for all such numbers keeps any two in order.
+// The only key past `max_ticks` is `exhausted`. Testing for all such numbers keeps any two in
+// order.
 pub fn KeyFormat.lengthen(self, key: ShortKey) -> SortKey {
   claim never panics
   claim if @is_key(key) { (result == sort_key.exhausted) == (key == exhausted) }
   claim result == sort_key.exhausted or sort_key.slot_of(result) == @slot_of(key)
 
   ticks = key >> @slot_bits
-  if ticks > @span { return sort_key.exhausted }
+  if ticks > @max_ticks { return sort_key.exhausted }
   sort_key.pack(@earliest + Int(ticks), @slot_of(key))
 }
 

@@ -1,4 +1,4 @@
-fn KeyFormat.latest(self) -> Int { @earliest + Int(@span) }
+fn KeyFormat.latest(self) -> Int { @earliest + Int(@max_ticks) }
 
 test "the first and last times and slots survive shortening, and beat the sentinel" {
   earliest = each(Int.min_value(), -1, 0, Int.max_value() - 1, Int.max_value())

@@ -131,9 +131,9 @@ spec fn is_empty(tree: LoserTree<SortKey>) -> Bool {
 }
 
 // The first cameras have each been read once, and the rest not at all.
-spec fn are_first_keys<S: Owned>(all: Buffers<S>, keys: [SortKey]) -> Bool {
-  keys.size <= all.stream_count() and every camera in 0..all.stream_count() {
-    is_first_key(all.history(camera), keys.get(camera))
+spec fn are_first_keys<S: Owned>(buffers: Buffers<S>, keys: [SortKey]) -> Bool {
+  keys.size <= buffers.stream_count() and every camera in 0..buffers.stream_count() {
+    is_first_key(buffers.history(camera), keys.get(camera))
   }
 }
 
@@ -159,6 +159,7 @@ spec fn Merge.suits(self, format: KeyFormat, keys: [SortKey]) -> Bool {
     }
 }
 
+// More may have been read since `before`, but nothing has been handed out.
 spec fn have_only_read<S: Source + Owned>(now: Buffers<S>, before: Buffers<S>) -> Bool {
   now.stream_count() == before.stream_count()
     and now.has_same_streams(before)
@@ -172,13 +173,13 @@ spec fn Merge.has_only_read_since<S: Source + Owned>(self, before: Merge<S>) -> 
   have_only_read(@buffers, before.buffers)
 }
 
-proof fn slots_fit<S: Owned>(all: Buffers<S>, levels: Int) {
-  require 0 <= levels, all.stream_count() <= 1 << levels
-  claim all.slots.size <= 1 << (levels + all.offset_bits)
+proof fn slots_fit<S: Owned>(buffers: Buffers<S>, levels: Int) {
+  require 0 <= levels, buffers.stream_count() <= 1 << levels
+  claim buffers.slots.size <= 1 << (levels + buffers.offset_bits)
 }
 
-proof fn key_is_its_cameras<S: Owned>(all: Buffers<S>, camera: Int, index: Int) {
-  spec history = all.history(camera)
+proof fn key_is_its_cameras<S: Owned>(buffers: Buffers<S>, camera: Int, index: Int) {
+  spec history = buffers.history(camera)
   spec key = key_at(history, index)
   spec slot = history.slot_at(index)
 
@@ -186,19 +187,19 @@ proof fn key_is_its_cameras<S: Owned>(all: Buffers<S>, camera: Int, index: Int) 
 
   claim (key == exhausted) == history.has_ended
   claim if not history.has_ended {
-    0 <= slot < history.end <= all.slots.size
-      and all.stream_of(Size(slot)) == camera
+    0 <= slot < history.end <= buffers.slots.size
+      and buffers.stream_of(Size(slot)) == camera
       and sort_key.slot_of(i128(key)) == slot
       and sort_key.time_of(i128(key)) == history.time_at(index)
   }
 }
 
-proof fn first_keys_have_slots<S: Owned>(all: Buffers<S>, keys: [SortKey]) {
-  require are_first_keys(all, keys)
+proof fn first_keys_have_slots<S: Owned>(buffers: Buffers<S>, keys: [SortKey]) {
+  require are_first_keys(buffers, keys)
   claim every camera, key in keys {
-    key == exhausted or 0 <= sort_key.slot_of(key) < all.slots.size
+    key == exhausted or 0 <= sort_key.slot_of(key) < buffers.slots.size
   } by {
-    key_is_its_cameras(all, camera, 0)
+    key_is_its_cameras(buffers, camera, 0)
   }
 }
 

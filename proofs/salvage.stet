@@ -7,31 +7,31 @@
 part of salvage
 
 // Each sieve has sifted just the sightings that have left its camera's buffer.
-spec fn are_in_step<S: Owned>(all: Buffers<S>, sieves: [Sieve]) -> Bool {
-  all.stream_count() == sieves.size and every camera, each in sieves {
-    each.summary.camera == camera and is_in_step(each, all.history(camera))
+spec fn are_in_step<S: Owned>(buffers: Buffers<S>, sieves: [Sieve]) -> Bool {
+  buffers.stream_count() == sieves.size and every camera, each in sieves {
+    each.summary.camera == camera and is_in_step(each, buffers.history(camera))
   }
 }
 
-spec fn is_in_step(camera: Sieve, history: History) -> Bool {
-  camera.findings.map(finding => as_recorded(finding)) == history.handed_out()
-    and (history.has_ended or not camera.summary.was_given_up)
+spec fn is_in_step(sieve: Sieve, history: History) -> Bool {
+  sieve.findings.map(finding => as_recorded(finding)) == history.handed_out()
+    and (history.has_ended or not sieve.summary.was_given_up)
 }
 
-spec fn is_next_key(key: Int, history: History, camera: Sieve) -> Bool {
+spec fn is_next_key(key: Int, history: History, sieve: Sieve) -> Bool {
   if history.read.get(history.taken) is some(next) {
-    key == (camera.turn_of(next) << 64) + history.slot_at(history.taken)
+    key == (sieve.turn_of(next) << 64) + history.slot_at(history.taken)
   } else {
     key == exhausted and history.has_ended
   }
 }
 
 // The first cameras have their keys, and the rest have delivered nothing.
-spec fn are_first_keys<S: Owned>(keys: [SortKey], all: Buffers<S>, sieves: [Sieve]) -> Bool {
+spec fn are_first_keys<S: Owned>(keys: [SortKey], buffers: Buffers<S>, sieves: [Sieve]) -> Bool {
   keys.size <= sieves.size
-    and (all.failed_stream is none or all.failed_stream == keys.size)
+    and (buffers.failed_stream is none or buffers.failed_stream == keys.size)
     and every camera, each in sieves {
-      history = all.history(camera)
+      history = buffers.history(camera)
       if camera < keys.size {
         is_next_key(keys[camera], history, each)
       } else {
@@ -46,31 +46,35 @@ spec fn is_plain(tree: LoserTree<SortKey>, camera_count: Int) -> Bool {
     and (every camera: Int { 0 <= camera < camera_count or tree.head(camera) == exhausted })
 }
 
-spec fn is_poised<S: Owned>(tree: LoserTree<SortKey>, all: Buffers<S>, sieves: [Sieve]) -> Bool {
-  is_plain(tree, sieves.size)
-    and all.failed_stream is none
-    and every camera, each in sieves { is_next_key(tree.head(camera), all.history(camera), each) }
+spec fn is_poised<S: Owned>(
+  tree: LoserTree<SortKey>,
+  buffers: Buffers<S>,
+  sieves: [Sieve],
+) -> Bool {
+  is_plain(tree, sieves.size) and buffers.failed_stream is none and every camera, each in sieves {
+    is_next_key(tree.head(camera), buffers.history(camera), each)
+  }
 }
 
 spec fn has_handed_out_winner<S: Owned>(
   tree: LoserTree<SortKey>,
-  all: Buffers<S>,
+  buffers: Buffers<S>,
   sieves: [Sieve],
 ) -> Bool {
   leader = tree.leader()
-  history = all.history(leader)
+  history = buffers.history(leader)
   slot = sort_key.slot_of(tree.winner)
   is_plain(tree, sieves.size)
     and tree.winner != exhausted
     and 0 <= leader < sieves.size
-    and 0 <= slot < all.slots.size
-    and all.stream_of(Size(slot)) == leader
+    and 0 <= slot < buffers.slots.size
+    and buffers.stream_of(Size(slot)) == leader
     and slot == history.slot_at(history.taken - 1)
     and winning_time(tree) == sieves[leader].last_kept_time
     and history.has_ended == sieves[leader].summary.was_given_up
-    and (all.failed_stream is none or all.failed_stream == leader)
+    and (buffers.failed_stream is none or buffers.failed_stream == leader)
     and every camera, each in sieves {
-      camera == leader or is_next_key(tree.head(camera), all.history(camera), each)
+      camera == leader or is_next_key(tree.head(camera), buffers.history(camera), each)
     }
 }
 
@@ -83,26 +87,31 @@ spec fn may_win_after(tree: LoserTree<SortKey>, time: Int, camera: Int) -> Bool 
     or (time == winning_time(tree) and camera <= tree.leader())
 }
 
-spec fn has_only_read<S: Source + Owned>(now: Buffers<S>, before: Buffers<S>) -> Bool {
+// Whatever has been read or handed out since `before`, the streams are still the same ones.
+spec fn streams_continue<S: Source + Owned>(now: Buffers<S>, before: Buffers<S>) -> Bool {
   now.has_same_streams(before)
     and every camera: Int { now.history(camera).continues(before.history(camera)) }
 }
 
-proof fn winner_is_waiting<S: Owned>(tree: LoserTree<SortKey>, all: Buffers<S>, sieves: [Sieve]) {
+proof fn winner_is_waiting<S: Owned>(
+  tree: LoserTree<SortKey>,
+  buffers: Buffers<S>,
+  sieves: [Sieve],
+) {
   spec leader = tree.leader()
-  spec history = all.history(leader)
+  spec history = buffers.history(leader)
   spec slot = sort_key.slot_of(tree.winner)
 
-  require is_poised(tree, all, sieves), all.stream_count() == sieves.size
+  require is_poised(tree, buffers, sieves), buffers.stream_count() == sieves.size
 
   claim tree.head(leader) == tree.winner
   claim if tree.winner == exhausted {
-    every camera: Int { all.history(camera).is_finished() }
+    every camera: Int { buffers.history(camera).is_finished() }
   } else {
     0 <= leader < sieves.size
-      and 0 <= slot < all.slots.size
+      and 0 <= slot < buffers.slots.size
       and history.start <= slot < history.end
-      and all.stream_of(Size(slot)) == leader
+      and buffers.stream_of(Size(slot)) == leader
       and is_next_slot(history, Size(slot))
       and winning_time(tree) == sieves[leader].turn_of(history.read[history.taken])
   }

@@ -5,30 +5,37 @@ import ../sieve { CameraSummary, Finding }
 import ../sighting { Entry, Sighting }
 
 // Why the correction at `index` should be refused, if it should.
-pub spec fn fault_in(all: [Correction], index: Int, camera_count: Int) -> BadCorrectionReason? {
-  Correction { camera, position, .. } = try all.get(index)
+pub spec fn fault_in(
+  corrections: [Correction],
+  index: Int,
+  camera_count: Int,
+) -> BadCorrectionReason? {
+  Correction { camera, position, .. } = try corrections.get(index)
   if not (0 <= camera < camera_count) { return :unknown_camera }
   if position < 0 { return :negative_position }
-  if shift_from(all[..index], camera, position) is not none { return :repeated }
+  if shift_from(corrections[..index], camera, position) is not none { return :repeated }
   none
 }
 
 // The shift of the camera's correction at just this position, if it has one.
-pub spec fn shift_from(all: [Correction], camera: Int, position: Int) -> Int? {
-  last = try all.last()
+pub spec fn shift_from(corrections: [Correction], camera: Int, position: Int) -> Int? {
+  last = try corrections.last()
   if last.camera == camera and last.position == position { return last.shift }
-  shift_from(all[..all.size - 1], camera, position)
+  shift_from(corrections[..corrections.size - 1], camera, position)
 }
 
 pub spec data InForce { since: Int, shift: Int }
 
 // The camera's last correction up to `position`. With none, it's no shift since the stream's start.
-pub spec fn in_force(all: [Correction], camera: Int, position: Int) -> InForce {
+pub spec fn in_force(corrections: [Correction], camera: Int, position: Int) -> InForce {
   claim 0 <= result.since <= max(position, 0)
 
   if position < 0 { return InForce { since: 0, shift: 0 } }
-  if shift_from(all, camera, position) is some(shift) { return InForce { since: position, shift } }
-  in_force(all, camera, position - 1)
+  if shift_from(corrections, camera, position) is some(shift) {
+    return InForce { since: position, shift }
+  }
+
+  in_force(corrections, camera, position - 1)
 }
 
 pub spec fn camera_of(finding: Finding) -> Int {
@@ -79,8 +86,12 @@ pub spec fn has_set_aside_since(findings: [Finding], since: Int) -> Bool {
 }
 
 // Whether `finding` is what should become of the sighting that comes after `findings`.
-pub spec fn is_right_after(finding: Finding, findings: [Finding], all: [Correction]) -> Bool {
-  correction = in_force(all, camera_of(finding), findings.size)
+pub spec fn is_right_after(
+  finding: Finding,
+  findings: [Finding],
+  corrections: [Correction],
+) -> Bool {
+  correction = in_force(corrections, camera_of(finding), findings.size)
   time = as_recorded(finding).time + correction.shift
   is_in_range = Int.min_value() <= time <= Int.max_value()
   is_backwards = is_in_range and time < last_kept_time(findings)
@@ -94,10 +105,10 @@ pub spec fn is_right_after(finding: Finding, findings: [Finding], all: [Correcti
   }
 }
 
-pub spec fn follow_the_rules(findings: [Finding], all: [Correction]) -> Bool {
+pub spec fn follow_the_rules(findings: [Finding], corrections: [Correction]) -> Bool {
   last = findings.last() else return true
   earlier = findings[..findings.size - 1]
-  follow_the_rules(earlier, all) and is_right_after(last, earlier, all)
+  follow_the_rules(earlier, corrections) and is_right_after(last, earlier, corrections)
 }
 
 pub spec fn has_counts_of(summary: CameraSummary, findings: [Finding]) -> Bool {
