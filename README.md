@@ -304,9 +304,9 @@ Keys are 64 bits for as long as the times fit. For 4,000 cameras at the default 
 
 That makes up a season of 20 million sightings from 4,000 cameras, and merges it, ten times over. It takes about 4.3 s on one core of a 2 GHz Xeon, of which over a quarter goes on making up the sightings, and peaks at 2.6 MB.
 
-    stet build bench/main.stet -o tmp/bench && tmp/bench
+    stet build bench/even_spread.stet -o tmp/even_spread && tmp/even_spread
 
-That merges 20 million evenly spread sightings and checks each entry, in about 0.4 s. `tmp/bench 4000 50000 32` does ten times as many in the same memory.
+That merges 20 million evenly spread sightings and checks each entry, in about 0.4 s. `tmp/even_spread 4000 50000 32` does ten times as many in the same memory.
 
 The buffers take 16 bytes × cameras × batch size, with the batch size rounded up to a power of two. That's 2 MB for 4,000 cameras at the default. The rest of the merger takes about 1 KB and under 60 bytes a camera, not counting your sources. Larger batches mean fewer reads but more cache misses: the second benchmark takes about a quarter longer with batches of 256.
 

@@ -1,7 +1,7 @@
-// Times a merge of made-up sightings, and checks the timeline as it comes out. The sightings are
+// Times a merge of evenly spread sightings, and checks the timeline as it comes out. They are
 // made as they're asked for, so nearly all the memory that this uses is the merger's.
 //
-// Usage: bench [CAMERAS SIGHTINGS_PER_CAMERA BATCH_SIZE]
+// Usage: even_spread [CAMERAS SIGHTINGS_PER_CAMERA BATCH_SIZE]
 
 import random
 import timeline { BatchSize, Merger, Sighting, Source }
@@ -66,7 +66,7 @@ fn parse_sizes(args: [Setting]) -> (Size, u32, BatchSize)? {
 
 fn main() -> u8 {
   (cameras, per_camera, batch_size) = parse_sizes(Env.args()) else {
-    Log.line("usage: bench [CAMERAS SIGHTINGS_PER_CAMERA BATCH_SIZE]")
+    Log.line("usage: even_spread [CAMERAS SIGHTINGS_PER_CAMERA BATCH_SIZE]")
     return 2
   }
 
