@@ -200,7 +200,6 @@ fn Merge.start_long(edit self, keys: [SortKey]) -> Size? {
 
   @long_tree = LoserTree.new(keys)
   @phase = :long_keys
-  proof starts_poised(self, keys)
   proof winner_has_a_slot(self)
   long_slot(@long_tree.winner)
 }
@@ -243,7 +242,6 @@ inline fn Merge.step_long<S: Source + Owned>(edit self) -> Size? {
 
   proof leader_was_taken(self)
   proof only_the_leader_is_stalled(self)
-  proof loser_tree.winner_is_least(@long_tree)
   camera = @buffers.stream_of(try long_slot(@long_tree.winner))
   if @long_tree.is_stalled(camera) {
     hint.cold_path()
@@ -287,10 +285,8 @@ fn Merge.resume_long<S: Source + Owned>(edit self, camera: Size) {
   claim if @phase is :stopped(problem) { fails RanBackwards(problem) }
   claim @phase is not :starting(_)
 
-  spec before = self
   key = @read_key_after(@long_tree.winner)
   @long_tree.resume(camera, key)
-  proof resuming_lets_it_advance(before, self, camera)
 }
 
 // This is the only change of width, and a merge never moves back.

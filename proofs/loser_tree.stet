@@ -196,7 +196,6 @@ proof fn playing_ahead_keeps_it_valid<K: TreeKey>(
 
   leader_has_the_winner(before)
   group_of_leaf(size, before.group_levels, stream)
-  queued_is_least(before, stream)
   bracket.climb_replays(before.losers, before.lower, group_count, size, size + stream, key)
 
   prove after.is_played()

@@ -252,8 +252,6 @@ proof fn head_is_waiting<S: Owned>(merge: Merge<S>, camera: Int) {
       and merge.buffers.stream_of(Size(slot)) == camera
       and merge.buffers.is_waiting(Size(slot))
   }
-
-  key_is_its_cameras(merge.buffers, camera, history.taken)
 }
 
 // This is where ties are settled: the slots are in camera order.

@@ -151,8 +151,10 @@ pub proof fn has_every_sighting(streams: [List<Sighting>]) {
 pub proof fn has_the_same_entries(entries: [Entry], original: [Entry]) {
   require is_stable_sort(entries, original)
   claim every entry: Entry { entries.has(entry) == original.has(entry) } by {
-    // An entry can only be among those at its own time, which are the same in both.
+    // An entry can only be among those at its own time.
     prove at_time(entries, entry.sighting.time).has(entry) == entries.has(entry)
+
+    // That's so in the original too, and at any one time the two have the same entries.
     prove at_time(original, entry.sighting.time).has(entry) == original.has(entry)
   }
 }
