@@ -1,8 +1,11 @@
 # timeline
 
-A package that merges camera traps' time-ordered streams of sightings into one timeline. The result is what a stable sort of all the streams would give, laid end to end in camera order, but the streams are only read a small batch at a time. An ordinary merge stops at a bad clock, and can give just a [span of dates](#merging-a-span-of-dates). A [salvage](#salvaging-a-survey) carries on past bad clocks and dead cards, and says what it left out.
+This package merges the sightings of thousands of camera traps into one timeline. Each camera reports in time order, and the result is what a stable sort of all their streams would give, laid end to end in camera order. The streams are read a small batch at a time, so merging twenty million sightings takes under a second and a few megabytes.
 
-Add it to your program with `stet add PATH/TO/THIS/FOLDER forest/timeline`.
+An ordinary merge stops at a bad clock, and can give just a [span of dates](#merging-a-span-of-dates). A [salvage](#salvaging-a-survey) carries on past bad clocks and dead cards, and says what it left out.
+
+## Running a merge
+Add the package to your program with `stet add PATH/TO/THIS/FOLDER forest/timeline`. Then save this as main.stet, and run it with `stet run main.stet`.
 
 ```stet
 import forest/timeline { ListSource, Merger, Sighting }
@@ -24,25 +27,14 @@ time 20: camera 1
 time 30: camera 0
 ```
 
-| Name | What it is |
-|-|-|
-| `Sighting` | A `time`, which is any Int in a unit that all the cameras share, with a `photo` number, a `species` and a count of `animals`. |
-| `Source` | The trait for one camera's stream. Its `read_batch` writes to the start of a slice and returns how many sightings it wrote. A short batch is fine, and 0 ends the stream. Its `unread_sightings` is optional, and only for proofs. |
-| `ListSource` | A source for sightings that are already in memory. |
-| `Merger.new(sources, batch_size = 32)` | An iterator over the timeline. Use `for`, `list()`, or `next()` if you want to carry on after a source fails. |
-| `Entry` | A `sighting` and its `camera`, which is its source's position in `sources`. |
-| `RanBackwards` | The failure for a stream whose time goes down. It has the camera, the photo and both times. Equal times are fine. |
+A `Sighting`'s time is any Int, in a unit that all the cameras share. Each camera has a source, and its number is that source's place in the list. A `ListSource` holds sightings that are already in memory, and for anything else you [write your own](#writing-a-source). timeline.stet lists every name that you can use.
 
-If a source fails, `next()` passes its failure on and loses nothing, and calling it again retries that source. The failure is passed on unchanged, and `failed_camera()` says whose read it was. That's none if the latest call didn't fail in a read. If a camera runs backwards, the timeline stops just after that camera's last good sighting, and every later call fails too. Entries that came out before then are in order, but they aren't the whole timeline.
-
-If a source reads from another merger, catch that merger's `RanBackwards` and fail with a type of your own. Otherwise it looks like the outer merger's, but has the inner one's camera number. `failed_camera()` tells them apart, since it's none after the outer merger's own.
-
-demo/main.stet shows how to write a source, and what a camera with a reset clock looks like. A failed read delivers nothing, so its memory card first delivers every line before a bad one, and then fails with that line at each read.
-
-    stet build demo/main.stet -o tmp/demo && tmp/demo
+`Merger.new(sources, batch_size = 32)` makes an iterator over the entries. Use `for` or `list()`, or call `next()` if you want to carry on after a failure. A merge can fail in two ways:
+- **A source fails.** Its failure is passed on unchanged, nothing is lost, and the next call tries that read again. `failed_camera()` says whose read it was, and is none if the latest call didn't fail in a read.
+- **A camera's time goes down.** The merge fails with `RanBackwards` just after that camera's last good sighting, and so does every later call. The entries before then are in order, but they aren't the whole timeline. Equal times are fine.
 
 ## Merging a span of dates
-A `SpanMerger` is an ordinary merge that gives only the entries from a first time to a last, with both included.
+`SpanMerger.new(sources, first = none, last = none, batch_size = 32)` gives only the entries from a first time to a last, with both included. Leave out an end for no limit on that side. If `first` is later than `last`, it fails with `BadSpan` before anything is read. Its other failures are the same as a `Merger`'s.
 
 ```stet
 import forest/timeline { ListSource, Sighting, SpanMerger }
@@ -65,17 +57,14 @@ time 30: camera 0
 time 30: camera 1
 ```
 
-| Name | What it is |
-|-|-|
-| `SpanMerger.new(sources, first = none, last = none, batch_size = 32)` | An iterator over the entries in the span. Leave out an end for no limit on that side. Failures, retries and `failed_camera()` are as for a `Merger`. |
-| `BadSpan` | How `SpanMerger.new` fails if `first` is later than `last`, before anything is read. It has both times. Equal times are fine, and mean that one instant. |
+**Label its arguments.** A `SpanMerger`'s second argument is a time, where a `Merger`'s is a batch size. So `SpanMerger.new(cards, 64)` compiles, and leaves out everything before time 64.
 
-**Every source is still read to its end.** A camera with the times 10, 20, 50, 25 has a sighting between 20 and 30 that only shows after 50, so the span isn't known to be complete until then. A step back or a failed read is reported wherever it is, even after the span's last entry. So a span takes about as long as the whole merge, and doesn't end if a source never does.
+**Every source is still read to its end,** because a camera with the times 10, 20, 50, 25 has a sighting between 20 and 30 that only shows after 50. A step back or a failed read is reported wherever it is, even before the span's first entry or after its last. So a span takes about as long as the whole merge, and doesn't end if a source never does.
 
-**A span's entries are only known to be its earliest, and complete, once it has ended,** which is when `next()` returns none. If a camera has 10, 28, 22, the span from 20 to 30 gives 28, and only the call after that fails. So if you leave early, as `first()` or a `break` does, you get 28 with no error.
+**A span's entries are only known to be its earliest, and complete, once `next()` has returned none.** If a camera has 10, 28, 22, the span from 20 to 30 gives 28, and only the call after that fails. So if you leave early, as `first()` or a `break` does, you get 28 with no error.
 
 ## Salvaging a survey
-A `Salvage` takes the same sources, and hands out every sighting that they deliver, either as an entry or as set aside. Run it, see what was left out, correct the clocks, and run it again on fresh sources.
+`Salvage.new(sources, corrections = [], batch_size = 32)` hands out every sighting that its sources deliver, either as an entry or as set aside. Run it, see what was left out, correct the clocks, and run it again on fresh sources. `for` and `list()` use a salvage up, so call `next()` if you want its summary or to carry on after a source fails.
 
 ```stet
 import forest/timeline { Correction, ListSource, Salvage, Sighting }
@@ -129,26 +118,20 @@ time 70: camera 0
 whole: true
 ```
 
-A sighting's position is its place in its camera's stream, counted from 0.
+A sighting's position is its place in its camera's stream, counted from 0. A `Correction` adds its shift to each recorded time, from its position until that camera's next correction. Shifts don't accumulate, the list can be in any order, and a correction past the stream's end does nothing. `Salvage.new` fails with `BadCorrection`, before anything is read, for an unknown camera, a negative position, or a second correction at one camera and position.
 
-| Name | What it is |
-|-|-|
-| `Salvage.new(sources, corrections = [], batch_size = 32)` | An iterator over findings. `for` and `list()` use it up, so call `next()` if you want its summary or to carry on after a source fails. |
-| `Correction` | A `camera`, a `position` and a `shift`. From that position until the camera's next correction, the shift is added to each recorded time. Shifts don't accumulate, the list can be in any order, and one past the stream's end does nothing. |
-| `BadCorrection` | How `Salvage.new` fails, before anything is read. It has the `correction`, its `index` in your list and a `reason`: `:unknown_camera`, `:negative_position`, or `:repeated` for a second one at a camera and position. |
-| `Finding` | Either `:entry(SalvagedEntry)` or `:set_aside(SetAside)`. Each camera's come in its stream's order. |
-| `SalvagedEntry` | A `camera`, a `position`, the `sighting` with its corrected time, its `recorded_time` and `is_doubtful`. The entries are the stable sort of the kept sightings by corrected time. |
-| `SetAside` | A `camera`, a `position`, the unchanged `sighting` and a `reason`. That's `:out_of_range` if the corrected time wouldn't fit in an Int, or `:backwards` if it's earlier than that of the camera's last kept sighting. |
-| `summary()` | A `Summary` of what has been handed out so far. Its `cameras` lists each one that had something set aside or was given up on, in camera order. `is_whole` is only true once `next()` has returned none, with no camera listed. |
-| `CameraSummary` | A `camera`, how many were `kept`, how many of those are `doubtful`, how many were `set_aside`, the position of the `first_set_aside`, and `was_given_up`. |
+A sighting is set aside, unchanged, as `:out_of_range` if its corrected time wouldn't fit in an Int, or as `:backwards` if that time is earlier than its camera's last kept one. The rest are entries, which come in order of their corrected times and also keep their `recorded_time`. Each camera's findings come in its stream's order.
 
-**Doubt.** A clock that jumped back is probably still wrong when it catches up. So an entry is doubtful if its camera has had a sighting set aside at or after the position of the correction in force, or since the stream's start if there's none. A correction with a shift of 0 says that the clock is right again from there.
+`summary()` covers what has been handed out so far. It lists each camera that had something set aside or was given up on, in camera order and with its counts. `is_whole` is only true once `next()` has returned none, with no camera listed. **It visits every camera, so it's slow to ask for after each finding.**
 
-**A time that's wrongly far ahead can't be told from a true one, so it's kept, and what follows is set aside.** Of 10, 9000, 12, 13, it keeps 10 and 9000, with no doubt on either. So look at the last entry before a camera's `first_set_aside` too. Here, shifts of -8989 from position 1 and 0 from position 2 make the timeline whole.
+**A clock that jumped back is probably still wrong when it catches up.** So an entry is doubtful if its camera has had a sighting set aside at or after the position of the correction in force, or since the stream's start if there's none. A correction with a shift of 0 says that the clock is right again from there.
 
-**Dead cards.** A source's failure is passed on unchanged, and the next call tries that read again. Or call `give_up()` first: the camera that `failed_camera()` names is then never read again, and the others carry on. All that it delivered has come out by then. At any other time `give_up()` fails with `NoFailedRead`, and changes nothing.
+**A time that's wrongly far ahead can't be told from a true one, so it's kept, and what follows is set aside.** Of 10, 9000, 12, 13, a salvage keeps 10 and 9000, with no doubt on either. So look at the last entry before a camera's `first_set_aside` too. Here, shifts of -8989 from position 1 and 0 from position 2 make the timeline whole.
 
-One failure doesn't mean that a card is dead, so the loop below only gives up on a camera once the same read has failed three times running. If a read fails when the caller is canceled or past its deadline, the loop passes that failure on and keeps the camera, so you can run it again on the same salvage. At a normal end, it says which cameras it gave up on, and whether the timeline is whole. This program is demo/dead_cards.stet:
+### Dead cards
+After a source fails, you can call `next()` to try that read again, or call `give_up()` first. The camera that `failed_camera()` names is then never read again, and the others carry on. All that it delivered has come out by then. At any other time `give_up()` fails with `NoFailedRead`, and changes nothing.
+
+One failure doesn't mean that a card is dead, so this loop only gives up on a camera once the same read has failed three times running. If a read fails when the caller is canceled or past its deadline, the loop passes that failure on and keeps the camera, so you can run it again on the same salvage. The program is demo/dead_cards.stet.
 
 ```stet
 import forest/timeline { Finding, ListSource, Salvage, Sighting, Source }
@@ -231,12 +214,23 @@ gave up on camera 1, with 0 kept
 whole: false
 ```
 
-**Keep every camera's place in a second run.** A camera is its place in the list, so dropping a dead card renumbers those after it. Their corrections then move other cameras' times, and the result can still be called whole. For a card that's left out, put an empty source in its place, such as `ListSource.new([])` or one of your own type with nothing on it. "Whole" then says nothing of that card.
+**Keep every camera's place in a second run.** Dropping a dead card from the list renumbers the cameras after it. Their corrections then move other cameras' times, and the result can still be called whole. So put an empty source in its place, such as `ListSource.new([])` or one of your own type with nothing on it. "Whole" then says nothing of that card.
 
-## Picking out one species
-**A source that filters its batches mustn't return an empty one.** The package can't tell that from the stream's end, so the rest of the card would be lost with no warning, and a salvage could still be called whole. Read on until there's a match, or the card has ended.
+## Writing a source
+A `Source` needs one method, `read_batch`, which writes the next sightings to the start of a batch and returns how many it wrote. A short batch is fine. demo/main.stet has one that parses a memory card, and `stet run demo/main.stet` runs it.
 
-`OneSpecies` does that for any other source, and misses nothing when a read fails and is retried. One read of it can take many of the card, so when it reads on, it tries that read up to three times itself. Otherwise the loop above would take failures of different reads for a dead card. This program is demo/one_species.stet:
+Your source has to get these things right, and the package can't detect most of the mistakes:
+- **Return 0 only when the stream has ended.** A source that filters its batches has to read on until it has a match. Otherwise the rest of the card is lost with no warning, and a salvage can still be called whole.
+- **After a failed read, offer the same sightings again.** Whatever that read wrote is ignored, so they too would be lost with no warning, from a salvage that's called whole.
+- **Deliver the good sightings before you fail at a bad one.** The demo's card returns the lines before a bad one as a short batch, and then fails at each later read.
+- **Count only what you wrote.** Otherwise the timeline can have blank or repeated sightings, with no error. A count that's larger than the batch is a panic.
+- **If you read from another merger, turn its `RanBackwards` into a failure of your own.** Otherwise it looks like the outer merger's, though it has the inner camera's number, and is retried like any failed read. Only `failed_camera()` tells them apart, since it's none after the outer merger's own.
+- **Keep reads quick.** Sources are read one at a time, so their waits add up. A wait of 1 ms in each of 4,000 sources puts the first entry at least 4 s away.
+
+If a source knows its whole stream, give it an `unread_sightings`, as `ListSource` does. `stet prove` then holds your `read_batch` to it, which rules out lost and made-up sightings. Stet also proves some of this package's claims again for your own type of source. The first time, that takes about 20 s on four cores for a merge, and as long for a salvage.
+
+### Picking out one species
+`OneSpecies` filters any other source, and misses nothing when a read fails and is retried. When it reads on past a batch with no match, it tries that read up to three times itself. Otherwise the loop above would take failures of different reads for a dead card. The program is demo/one_species.stet.
 
 ```stet
 import forest/timeline { ListSource, Salvage, Sighting, Source }
@@ -296,88 +290,33 @@ time 99: position 1
 **Positions count only what such a source delivers.** The second lynx is at position 1, though it's at 99 on the card. So a correction's position has to be counted in the same way, and can't be carried over from a run of the whole card.
 
 ## Speed and memory
-Each node of a loser tree keeps the loser's time and stream number as one key, so a level costs one comparison, ties included, and no branch that depends on it. A stream that has ended becomes a key above every real one. The cameras are divided into 16 groups, each of which plays one key ahead, so that the processor can work on several sightings at once.
+The merge uses a loser tree, in which a sighting costs one comparison for each level. Its keys are 64 bits for as long as the times fit. For 4,000 cameras at the default batch size, that's thousands of years in milliseconds, four years in microseconds or 39 hours in nanoseconds. After that it carries on with 128-bit keys, which give the same timeline in about twice the time. A salvage always uses those.
 
-Keys are 64 bits for as long as the times fit. For 4,000 cameras at the default batch size, that's 2^47 ticks from the earliest sighting: thousands of years in milliseconds, four years in microseconds or 39 hours in nanoseconds. After that the merger carries on with 128-bit keys, which give the same timeline in about twice the time.
+The buffers take 16 bytes × cameras × batch size, with the batch size rounded up to a power of two. That's 2 MB for 4,000 cameras at the default. The rest of a merger takes about 1 KB and under 60 bytes a camera, not counting your sources. Larger batches mean fewer reads but more cache misses, so batches of 256 take about a quarter longer. The program panics if a batch size is below 1, and stops if the buffers can't fit in memory.
 
-    stet build bench/season.stet -o tmp/season && tmp/season
+Each benchmark makes up 20 million sightings from 4,000 cameras, and needs under 4 MB. To run one, use `stet build bench/season.stet -o tmp/season && tmp/season`. These times are for one core of a 2 GHz Xeon.
 
-That makes up a season of 20 million sightings from 4,000 cameras, and merges it, ten times over. It takes about 4.3 s on one core of a 2 GHz Xeon, of which over a quarter goes on making up the sightings, and peaks at 2.6 MB.
+| Benchmark | What it does | Time |
+|-|-|-|
+| even_spread | It merges evenly spread sightings. | About 0.4 s |
+| season | It merges six months of bursts, ten times over. | About 4.3 s |
+| span | It picks out 40,000 entries. | Under 1 s |
+| salvage | It salvages reset clocks, without corrections and then with them. | 1 to 1.5 s each |
 
-    stet build bench/even_spread.stet -o tmp/even_spread && tmp/even_spread
+A salvage whose times interleave at random takes about 2.5 s, or 4 s with a million corrections.
 
-That merges 20 million evenly spread sightings and checks each entry, in about 0.4 s. `tmp/even_spread 4000 50000 32` does ten times as many in the same memory.
+## What's proved, and what's only tested
+**These are proved,** for any streams and batches, and for a caller who calls `next()` again after a failed read:
+- A merge gives exactly the stable sort, so each sighting comes out once, with its own camera. A span gives just the part that lies in it. Either one stops with `RanBackwards` if a stream runs backwards, and only then.
+- A salvage hands out each delivered sighting once, and corrects it, doubts it or sets it aside as this page says. Its entries are the stable sort of what it kept, and its summary has the right cameras and counts.
+- After its first entry, a `Merger` plays at most two matches for each level of the tree in a call.
+- Once the buffers are made, the package only panics if a source overstates its batch, or a salvage's count overflows an Int.
 
-The buffers take 16 bytes × cameras × batch size, with the batch size rounded up to a power of two. That's 2 MB for 4,000 cameras at the default. The rest of the merger takes about 1 KB and under 60 bytes a camera, not counting your sources. Larger batches mean fewer reads but more cache misses: the second benchmark takes about a quarter longer with batches of 256.
+The claims have the detail. Start with proved.stet, and then read those on `Merger`, `SpanMerger` and `Salvage`. The proofs don't cover running out of memory, or the mistakes that are listed under [Writing a source](#writing-a-source).
 
-A span takes the same memory as a merge without one.
-
-    stet build bench/span.stet -o tmp/span && tmp/span
-
-That picks 40,000 entries out of 20 million sightings in under a second, and peaks at 2.2 MB. `tmp/span 100000` has twenty times as many sightings, in the same memory.
-
-A salvage uses the same buffers and tree, always with 128-bit keys and without playing ahead.
-
-    stet build bench/salvage.stet -o tmp/salvage && tmp/salvage
-
-That salvages 20 million sightings from 4,000 cameras twice, first setting nearly all of them aside and then with a correction for each camera. Each run takes 1 to 1.5 s, and the program peaks at 3.5 MB. `tmp/salvage 500` and `tmp/salvage 100000` take the same memory. Times that interleave at random take about 2.5 s, or 4 s with a million corrections.
-
-## What's proved, and what isn't
-**Proved of the ordinary merge with no span,** for any number of cameras, any batch size and any times:
-- Merging `ListSource`s gives exactly the stable sort of the streams laid end to end. So each sighting comes out once, unchanged and with its own camera.
-- That merge fails if a stream runs backwards, and only then. It always comes to an end.
-- Short batches, failed reads and junk left in a batch change neither the timeline nor whether it fails, for a caller who tries again.
-- It doesn't panic, even with short batches and failed reads, as long as cameras × batch size is at most 2^55.
-
-**Proved of that merge whatever a source does,** about the sightings that it has delivered:
-- The entries so far are in order, and are the start of each camera's stream and nothing else. That holds after a failure too.
-- The timeline only ends once every source has ended, and then it's the stable sort and no stream ran backwards.
-- The merger's own `RanBackwards` has the camera, photo and times of that camera's first step back, and every later call fails with it too.
-- A buffer is only refilled when it's empty, and never after its source's end. A refill reads once, and fails just when that read does.
-- If the source's reads return, so does `next()`. It only panics if a source reports more sightings than its batch holds.
-- The tree is built once. After that, a call of `next()` plays at most two matches for each level of the tree. A match picks the earlier of two sightings.
-
-The first list is in proved.stet, and most of the second is on `Merger` in merger.stet. proofs/stable_sort.stet says what a stable sort is.
-
-**Proved of a merge with a span,** for any streams, span and batches, and for a caller who tries failed reads again:
-- It's refused just when the first time is later than the last, and the failure has both.
-- The entries so far are just those of the full timeline so far that lie in the span, in the same order. At the end they're the stable sort of the sightings in the span, so none of those is missing and there are no others.
-- It only ends once every source has ended. It fails with `RanBackwards` if a stream runs backwards, inside the span or not, and only then.
-- Once its buffers are made, it only panics if a source reports more sightings than its batch holds.
-
-These are on `SpanMerger` in span.stet, and in proved.stet.
-
-**Proved of a salvage,** for any streams, corrections and batches, whichever reads fail and whichever cameras are given up on:
-- It's refused just when a correction is wrong, and the failure names such a correction and its fault.
-- Each camera's findings are the start of its stream, in order, with each sighting once and as it was recorded. When the salvage ends, they're all that the camera delivered, which is its whole stream unless it was given up on.
-- Each sighting is corrected, kept or set aside, and marked doubtful, just as described above.
-- The entries so far are in order, and at the end they're the stable sort of the kept sightings.
-- The summary lists just the cameras that it should, in order and with the right counts. It says whole just when the salvage has ended with none listed, and then every sighting is an entry.
-- `failed_camera()` names a camera just when the latest `next()` failed and nothing has been given up on since. Giving up is refused just when it names none, and then changes nothing. Otherwise it ends that camera's stream and no other, and that buffer is never refilled.
-- If the source's reads return, so does `next()`. It only panics if a source reports more sightings than its batch holds, or a count of one camera's sightings overflows an Int.
-
-These are on `Salvage` in salvage.stet, and in proved.stet. proofs/salvage_rules.stet says what should become of each sighting.
-
-**Where the proofs stop:**
-- They cover a loop that calls `next()`. Stet's own `for` and `list()` are only tested.
-- They say nothing of running out of memory.
-- They don't cover mistakes in a source of your own. What it "has delivered" is the part of the batch that it counted, in the reads that succeeded.
-  - **Whatever a failed read wrote is ignored, so the source has to offer those sightings again.** If it doesn't, they're lost with no warning, and a salvage can still be called whole.
-  - If it counts sightings that it didn't write, the timeline can have blank or repeated ones, with no error.
-  - To rule out both, give the source an `unread_sightings`, as `ListSource` does, and run `stet prove`, which holds your `read_batch` to it.
-- What they say of `RanBackwards` is about the merger's own. If a source fails with that type, it's passed on and retried like any other failed read, whichever camera it names.
-- Stet proves generic code for each type that it's used with. So a program that imports this proves some of the merger's claims again for its own sources, which takes 15 to 30 s the first time. The same goes for a salvage's.
-
-**Only tested:**
-- That each sighting plays exactly one match for each level over a whole run. The test counts them in the tree alone, for up to 4,097 streams. That a match compiles to one comparison isn't checked at all.
-- That memory doesn't depend on the streams' length, on how much lies outside a span or on how much a salvage sets aside, and that a merger allocates nothing after the first entry.
-- That twenty million sightings merge, or are salvaged, in seconds.
-- That a source is only read to refill its buffer, that its failure reaches the caller, and that the next call tries that read again. The merger's reads, entries and failures are compared call by call with a plain one's, on generated streams of up to 70 cameras, and on a few merges of 2,049 to 4,097.
-- That `failed_camera()` names the very camera whose read failed, and so that a salvage gives up on the right one. Outside a salvage, it's also only tested that it names none at other times.
-- That a merge with a span comes to an end when its sources do, and that a refused span reads nothing. It's also compared call by call with the plain merger, for its reads, its failures and `failed_camera()`.
-- That a salvage only reads a source to refill its buffer, passes its failure on unchanged, and tries that read again unless the camera is given up on. It's compared with a plain one on generated surveys of up to 40 cameras, and on two of about 4,000.
-- All that's said of the demo's card, the loop for dead cards and the species source. They're tried on generated cards, batch sizes and failures, and the loop with a deadline or a cancel in each try of a read. test/readme.sh runs every program on this page, and checks that it prints what's shown.
-
-Other tests compare the timeline with std's own stable sort, which checks the proofs' definition of one.
-
-**Checked at run time:** each sighting's time against the one before it. The program panics if a batch size is below 1, or if a source reports more sightings than its batch holds. It stops if the buffers can't fit in memory.
+**These are only tested,** mostly against plain models on generated streams:
+- `for` and `list()` give what `next()` does.
+- A source is read at the right moments, its failure reaches the caller, and the next call retries it. `failed_camera()` names the right camera, so a salvage gives up on the right one.
+- A span ends when its sources do, and what a salvage sets aside comes at the right place among other cameras' findings.
+- Memory doesn't grow with the streams' length, twenty million sightings take seconds, and over a whole run each plays one match for each level. Nothing checks that a match compiles to one comparison.
+- The demo's card, the loop for dead cards and the species source do as this page says, and each program here prints what's shown.
