@@ -180,11 +180,12 @@ fn Merge.start_short(edit self, take keys: List<SortKey>, format: KeyFormat) -> 
   proved require @can_start(keys), @suits(format, keys)
   claim @offers(result) and identical(@buffers, old @buffers)
 
-  @format = format
-  @short_tree = LoserTree.new(keys.map(key => format.shorten(key) else panic("they all fit")))
+  short_keys = keys.map(key => format.shorten(key) else panic("they all fit"))
 
-  // This frees the first keys, so that they and the long tree never take memory together.
+  // This frees the long keys, so that they and the trees never take memory together.
   _ = take keys
+  @format = format
+  @short_tree = LoserTree.new(short_keys)
   @long_tree.reserve_for(@short_tree)
   @phase = :short_keys
   prove every camera in 0..@camera_count() { @head(camera) == key_at(@history(camera), 0) }
