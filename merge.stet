@@ -2,7 +2,6 @@
 
 part proofs/merge
 
-import hint
 import ./buffers { Buffers, is_next_slot }
 import ./loser_tree { LoserTree }
 import ./proofs/history { History }
@@ -110,19 +109,16 @@ pub inline fn Merge.next<S: Source + Owned>(edit self) -> Entry? fails RanBackwa
   // Between calls, the tree's winner is the sighting that was returned last. Replacing it now,
   // and not before it was returned, means that no sighting is in hand when a source fails.
   //
-  // This is inlined into the caller's loop. The hints here and in the steps keep the rare cases
-  // from taking that loop's registers, which would cost a few percent.
-  winning = match @phase {
-    :short_keys => @step_short()
-    :long_keys => @step_long()
-    :starting(_) => {
-      hint.cold_path()
-      @start()
-    }
-    :stopped(problem) => {
-      hint.cold_path()
-      fail problem
-    }
+  // This is inlined into the caller's loop, where a `match` costs a few percent more than testing
+  // the commonest phase first.
+  winning = if @phase is :short_keys {
+    @step_short()
+  } else if @phase is :long_keys {
+    @step_long()
+  } else if @phase is :stopped(problem) {
+    fail problem
+  } else {
+    @start()
   }
 
   proof any_sighting_beats_the_sentinel(self)
@@ -222,8 +218,6 @@ inline fn Merge.step_short<S: Source + Owned>(edit self) -> Size? {
   proof short_key.slot_fits(@format, @short_tree.winner, @buffers.offset_bits)
   proof short_key.lengthening_keeps_order(@format, @short_tree.tail(camera), @short_tree.winner)
   if @short_tree.is_stalled(camera) {
-    hint.cold_path()
-
     // A tree that has ended is always stalled, so the usual case is spared this test.
     if @short_tree.winner == short_key.exhausted { return none }
     @resume_short(camera)
@@ -244,11 +238,7 @@ inline fn Merge.step_long<S: Source + Owned>(edit self) -> Size? {
   proof leader_was_taken(self)
   proof only_the_leader_is_stalled(self)
   camera = @buffers.stream_of(try long_slot(@long_tree.winner))
-  if @long_tree.is_stalled(camera) {
-    hint.cold_path()
-    @resume_long(camera)
-  }
-
+  if @long_tree.is_stalled(camera) { @resume_long(camera) }
   @advance_long(camera)
 }
 
